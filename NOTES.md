@@ -1,0 +1,20 @@
+# Notes
+
+## Open questions about the spec
+- **Does a named plus-one count when their guest hasn't accepted?** The spec puts that condition
+  only on unnamed plus-ones, and says that everyone attending is in the totals. So a named plus-one
+  counts on their own "yes".
+- **Is a name that's listed twice one person or two?** Two people can share a name, so each line is
+  taken to be one person.
+- **Do replies change an envelope?** Invitations go out before anyone replies, so they don't. An
+  envelope names everyone who's invited, including those who have declined.
+
+## Rules that must always hold
+1. An unnamed plus-one gets a meal only if they're marked as coming and their own guest has
+   accepted, whatever the rest of the household said.
+2. Everyone who's attending is in the totals exactly once, under the meal that they chose, or under
+   "undecided" if they chose none. Nobody else is in the totals.
+3. Nobody is lost, or put in the wrong household or with the wrong guest.
+4. Unclear indentation is never guessed at. The run stops with the line's number, and prints no
+   envelopes and no totals.
+5. Each household gets one envelope, with its own address and everyone who's invited there.
