@@ -1,15 +1,23 @@
 // Splits a guest list into the lines that matter, and measures their indentation.
 import unicode
-import ./mistakes { Mistake }
+import ./mistakes { Mistake, Problem }
 
 // A line's first character gives its kind, so the indentation can be checked and not just trusted.
-pub type Kind = household | guest | plus_one
+pub table Kind | noun: Str {
+  household    | "household"
+  guest        | "guest"
+  plus_one     | "plus-one"
+}
 
 // `mixed` is anything but all spaces or all tabs. How wide it looks depends on the editor.
 pub type Indent = margin | spaces(Size) | tabs(Size) | mixed
 
 // `text` is what follows the indentation and the `@` or `+`.
 pub data Line { number: Int, indent: Indent, kind: Kind, text: Text }
+
+pub fn Line.mistake(self, take problem: Problem) -> Mistake {
+  Mistake { line_number: @number, problem }
+}
 
 // Leaves out blank lines and comments, though they count in the line numbers.
 pub fn split(file: [u8]) -> List<Line> {

@@ -1,8 +1,18 @@
 // The mistakes in a guest list that stop a run, and how each is explained.
+import ./lines { Indent, Line }
 
 pub data Mistake { line_number: Int, problem: Problem }
 
-pub type Problem = not_utf8 | control_character(Char)
+pub type Problem =
+  | not_utf8
+  | control_character(Char)
+  | mixed_indentation
+  | indented_household
+  | guest_at_margin
+  | guest_without_household
+  | plus_one_without_guest
+  | plus_one_not_deeper(own: Indent, guests: Indent)
+  | out_of_line(own: Indent, first_of_kind: Line)
 
 pub fn Mistake.message(self) -> Text { "line {@line_number}: {explain(@problem)}" }
 
@@ -11,5 +21,29 @@ fn explain(problem: Problem) -> Text {
     :not_utf8 => "this isn't UTF-8 text. Save the list as plain text in UTF-8"
     :control_character(char) =>
       "remove the hidden control character U+{Int(char).hex(4).upper_ascii()}"
+    :mixed_indentation => unclear("use only ordinary spaces, or only tabs")
+    :indented_household => unclear("a household (@) belongs at the margin")
+    :guest_at_margin =>
+      unclear("indent this if it's a guest, or begin it with @ if it's a household")
+    :guest_without_household => unclear("this guest has no household (@) above them")
+    :plus_one_without_guest => unclear("this plus-one has no guest above them in their household")
+    :plus_one_not_deeper(own, guests) => unclear(
+      "this plus-one has {describe(own)}, but needs more than their guest's {describe(guests)}"
+    )
+    :out_of_line(own, first) => unclear(
+      "this {first.kind.noun} has {describe(own)}, "
+        + "but the one on line {first.number} has {describe(first.indent)}"
+    )
+  }
+}
+
+fn unclear(reason: Str) -> Text { "unclear indentation: {reason}" }
+
+fn describe(indent: Indent) -> Text {
+  match indent {
+    :margin => "no indentation"
+    :spaces(count) => count.with_noun("space", "spaces")
+    :tabs(count) => count.with_noun("tab", "tabs")
+    :mixed => "mixed indentation"
   }
 }

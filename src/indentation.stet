@@ -1,0 +1,102 @@
+// Decides whether a list's indentation leaves any doubt about who belongs where.
+import ./lines { Indent, Kind, Line }
+import ./mistakes { Mistake }
+
+// Whether a line's indentation is clear, given the lines above it.
+spec fn is_clear(line: Line, above: [Line]) -> Bool {
+  is_indented = line.indent is :spaces(_) | :tabs(_)
+  lines_up = every other in above {
+    if other.kind == line.kind { other.indent == line.indent }
+  }
+
+  match line.kind {
+    :household => line.indent == :margin
+    :guest => is_indented and lines_up and above.size > 0
+    :plus_one => is_indented
+      and lines_up
+      and above.size > 0
+      and above[above.size - 1].kind != :household
+      and every other in above {
+        if other.kind == :guest { is_inside(line.indent, other.indent) }
+      }
+  }
+}
+
+spec fn is_inside(inner: Indent, outer: Indent) -> Bool {
+  (inner is :spaces(more) and outer is :spaces(fewer) and more > fewer)
+    or (inner is :tabs(more) and outer is :tabs(fewer) and more > fewer)
+}
+
+// Fails at the first line whose indentation is unclear.
+pub fn check(lines: [Line]) fails Mistake {
+  claim succeeds == every at in 0..lines.size { is_clear(lines[at], lines[..at]) }
+  claim if fails Mistake { line_number, .. } {
+    any at in 0..lines.size {
+      lines[at].number == line_number
+        and not is_clear(lines[at], lines[..at])
+        and every earlier in 0..at { is_clear(lines[earlier], lines[..earlier]) }
+    }
+  }
+
+  // No line that's accepted looks, by its indentation, like a line of another kind.
+  claim if succeeds {
+    every a in lines {
+      every b in lines { (a.indent == b.indent) == (a.kind == b.kind) }
+    }
+  }
+
+  // The first guest and the first plus-one set the indentation for the rest.
+  var first_guest: Line? = none, first_plus_one: Line? = none
+  for at, line in lines {
+    invariant every earlier in 0..at { is_clear(lines[earlier], lines[..earlier]) }
+    invariant stands_for(first_guest, :guest, lines[..at])
+    invariant stands_for(first_plus_one, :plus_one, lines[..at])
+    invariant if first_plus_one is some(plus_one) {
+      first_guest is some(guest) and is_inside(plus_one.indent, guest.indent)
+    }
+
+    if line.indent == :mixed { fail line.mistake(:mixed_indentation) }
+    match line.kind {
+      :household => if line.indent != :margin { fail line.mistake(:indented_household) }
+      :guest => {
+        if line.indent == :margin { fail line.mistake(:guest_at_margin) }
+        if at == 0 { fail line.mistake(:guest_without_household) }
+        line_up(line, edit first_guest)
+      }
+      :plus_one => {
+        guest = first_guest else fail line.mistake(:plus_one_without_guest)
+        if lines[at - 1].kind == :household { fail line.mistake(:plus_one_without_guest) }
+        if not is_deeper(line.indent, guest.indent) {
+          fail line.mistake(:plus_one_not_deeper(line.indent, guest.indent))
+        }
+
+        line_up(line, edit first_plus_one)
+      }
+    }
+  }
+}
+
+spec fn stands_for(sample: Line?, kind: Kind, above: [Line]) -> Bool {
+  first = sample else return every line in above { line.kind != kind }
+  first.kind == kind
+    and first.indent is :spaces(_) | :tabs(_)
+    and above.has(first)
+    and every line in above {
+      if line.kind == kind { line.indent == first.indent }
+    }
+}
+
+fn line_up(line: Line, edit first_of_kind: Line?) {
+  if first_of_kind is some(first) {
+    if line.indent != first.indent { fail line.mistake(:out_of_line(line.indent, first)) }
+  } else {
+    first_of_kind = line
+  }
+}
+
+fn is_deeper(inner: Indent, outer: Indent) -> Bool {
+  match (inner, outer) {
+    (:spaces(more), :spaces(fewer)) | (:tabs(more), :tabs(fewer)) => more > fewer
+    else => false
+  }
+}

@@ -1,0 +1,52 @@
+import ./lines { split }
+
+fn verdict(list: Str) -> Text {
+  check(split(list)) catch mistake { return mistake.message() }
+  "clear"
+}
+
+test "any width will do, if it's kept to" {
+  (guest, plus_one) = each((" ", "  "), ("  ", "    "), ("    ", "      "), ("\t", "\t\t"))
+  expect verdict(
+    "@ a\n{guest}Ann\n{plus_one}+\n{plus_one}+\n{guest}Bo\n@ b\n{guest}Cy\n{plus_one}+"
+  ) == "clear"
+}
+
+test "a line at the wrong level for its kind is refused" {
+  expect verdict("@ a\n  Ann\n  @ b\n  Bo")
+    == "line 3: unclear indentation: a household (@) belongs at the margin"
+  expect verdict("@ a\n  Ann\nBo\n  Cy")
+    == "line 3: unclear indentation: indent this if it's a guest, or begin it with @ if it's a household"
+  expect verdict("@ a\n  Ann\n  + ?")
+    == "line 3: unclear indentation: this plus-one has 2 spaces, but needs more than their guest's 2 spaces"
+  expect verdict("@ a\n  Ann\n+ ?")
+    == "line 3: unclear indentation: this plus-one has no indentation, but needs more than their guest's 2 spaces"
+}
+
+test "lines of one kind have to line up, across households too" {
+  expect verdict("@ a\n  Ann\n    Bo")
+    == "line 3: unclear indentation: this guest has 4 spaces, but the one on line 2 has 2 spaces"
+  expect verdict("@ a\n  Ann\n\n@ b\n\tBo")
+    == "line 5: unclear indentation: this guest has 1 tab, but the one on line 2 has 2 spaces"
+  expect verdict("@ a\n  Ann\n    + Bo\n      + Cy")
+    == "line 4: unclear indentation: this plus-one has 6 spaces, but the one on line 3 has 4 spaces"
+}
+
+test "tabs and spaces are never compared" {
+  expect verdict("@ a\n \tAnn")
+    == "line 2: unclear indentation: use only ordinary spaces, or only tabs"
+  expect verdict("@ a\n\tAnn\n        + ?")
+    == "line 3: unclear indentation: this plus-one has 8 spaces, but needs more than their guest's 1 tab"
+}
+
+test "everyone needs a line to belong to" {
+  expect verdict("# list\n  Ann")
+    == "line 2: unclear indentation: this guest has no household (@) above them"
+  no_guest = "unclear indentation: this plus-one has no guest above them in their household"
+  expect verdict("    + ?") == "line 1: {no_guest}"
+  expect verdict("@ a\n  Ann\n@ b\n    + ?") == "line 4: {no_guest}"
+}
+
+test "the first unclear line is the one reported" {
+  expect verdict("@ a\n  Ann\n   Bo\nCy").starts_with("line 3: ")
+}
