@@ -13,6 +13,12 @@ pub type Problem =
   | plus_one_without_guest
   | plus_one_not_deeper(own: Indent, guests: Indent)
   | out_of_line(own: Indent, first_of_kind: Line)
+  | unnamed_guest
+  | not_a_name(Text)
+  | plus_in_name
+  | comment_after_person
+  | too_many_fields
+  | unknown_reply(Text)
 
 pub fn Mistake.message(self) -> Text { "line {@line_number}: {explain(@problem)}" }
 
@@ -34,6 +40,13 @@ fn explain(problem: Problem) -> Text {
       "this {first.kind.noun} has {describe(own)}, "
         + "but the one on line {first.number} has {describe(first.indent)}"
     )
+    :unnamed_guest => "a guest needs a name. For a plus-one, write + on a line beneath their guest"
+    :not_a_name(name) =>
+      "\"{name}\" isn't a name. Give each person a line, with ? for an unnamed plus-one"
+    :plus_in_name => "a name can't have a + in it. A plus-one goes on a line beneath their guest"
+    :comment_after_person => "a comment (#) needs a line of its own"
+    :too_many_fields => "too many fields. Write NAME | REPLY | MEAL"
+    :unknown_reply(reply) => "\"{reply}\" isn't a reply. Write yes or no, or leave it blank"
   }
 }
 

@@ -1,0 +1,46 @@
+# The guest list's format
+
+A list is plain text in UTF-8, with one household or person on each line.
+
+    # Ann's side
+    @ 12 Elm Street | Salem, OR 97301
+      Ann Lee | yes | fish
+      Bob Lee | no
+        + ? | yes | beef
+
+## Lines
+A line's first visible character says what it is.
+
+| It begins with | It's | Written as |
+|-|-|-|
+| `@` | a household | `@ ADDRESS LINE \| ADDRESS LINE \| …` |
+| `+` | a plus-one of the nearest guest above | `+ NAME \| REPLY \| MEAL` |
+| `#` | a comment, at any indentation | `# anything` |
+| anything else | a guest in the nearest household above | `NAME \| REPLY \| MEAL` |
+
+Blank lines are ignored. So are spaces and tabs around a field, and a run of them inside a field is
+one space. A comment needs a line of its own: `#` is ordinary text in an address, and is refused on
+a person's line. Control characters other than tabs are refused everywhere, and so are the hidden
+marks that change the direction of text. Lines may end with LF or CR LF.
+
+## Indentation
+1. A household is at the margin.
+2. A guest is indented, beneath a household. Every guest in the file is indented like the first.
+3. A plus-one is indented further, beneath a guest of the same household. Every plus-one in the file
+   is indented like the first. A guest may have several.
+4. Any width will do, but a file is indented with only spaces or only tabs.
+
+Anything else is unclear, and stops the run. Because a line's first character and its indentation
+have to agree, a line that slips to another level is always caught.
+
+## Fields
+Case doesn't matter in a reply, a meal or any of the words below.
+
+- **ADDRESS** has any number of lines, and blank ones are dropped. Write a bare `@` if you don't
+  have the address yet.
+- **NAME** is one person, as they should appear on the envelope. It needs a letter, and can't have a
+  `+`. A plus-one is *unnamed* if it's blank or is `?`, `1`, `one`, `plus one`, `plus-one`, `guest`,
+  `unknown`, `tba` or `tbd`, so `+`, `+1` and `+ Guest` mean the same. A guest has to be named.
+- **REPLY** is `yes` or `no`. If there's none yet, leave it out, leave it blank or write `?`.
+- **MEAL** is any text. It's *undecided* if it's left out, is blank or is `?`, `-`, `undecided`,
+  `unknown`, `tba` or `tbd`.

@@ -1,0 +1,68 @@
+import ./lines { split }
+
+fn entry(line: Str) -> Entry { read(split(line)[0]) }
+
+fn rsvp_of(line: Str) -> Rsvp {
+  :guest(guest) = entry(line) else panic("not a guest")
+  guest.rsvp
+}
+
+fn plus_one_name(line: Str) -> Text? {
+  :plus_one(plus_one) = entry(line) else panic("not a plus-one")
+  plus_one.name
+}
+
+fn refusal(line: Str) -> Text {
+  _ = entry(line) catch mistake { return mistake.message() }
+  "accepted"
+}
+
+test "an address has a line for each field that isn't blank" {
+  expect entry("@ 12  Elm St #4 || Salem, OR |") == :household(["12 Elm St #4", "Salem, OR"])
+  expect entry("@") == :household([])
+}
+
+test "a person has a name, a reply and a meal" {
+  rsvp = Rsvp { reply: :accepted, meal: "fish" }
+  expect entry("Ann\t Lee, Jr.|YES|  Fish ")
+    == :guest(Guest { line_number: 1, name: "Ann Lee, Jr.", rsvp })
+  expect entry("+李明 | yes | fish") == :plus_one(PlusOne { line_number: 1, name: "李明", rsvp })
+}
+
+test "the reply and the meal can be left out" {
+  expect rsvp_of(each("Ann", "Ann |", "Ann | |", "Ann | ? | ?"))
+    == Rsvp { reply: :awaited, meal: none }
+  expect rsvp_of("Ann | no") == Rsvp { reply: :declined, meal: none }
+  expect rsvp_of("Ann | | fish") == Rsvp { reply: :awaited, meal: "fish" }
+}
+
+test "a placeholder isn't a meal" {
+  meal = each("", "?", "-", "Undecided", "unknown", "TBA", "tbd", "\u{200b}")
+  expect rsvp_of("Ann | yes | {meal}").meal is none
+}
+
+test "spellings of a meal that look alike are one meal" {
+  meal = each("CRÊPE  Salad", "cre\u{302}pe\u{a0}salad", "crêpe \u{200b} salad\u{200b}")
+  expect rsvp_of("Ann | yes | {meal}").meal == "crêpe salad"
+}
+
+test "a placeholder isn't a name" {
+  name =
+    each("", "?", "1", "one", "Plus One", "plus-one", "Guest", "unknown", "TBA", "tbd", "\u{200b}")
+  expect plus_one_name("+{name} | yes") is none
+  expect refusal("{name} | yes")
+    == "line 1: a guest needs a name. For a plus-one, write + on a line beneath their guest"
+  expect plus_one_name("+ Christopher Guest") == "Christopher Guest"
+}
+
+test "a line that could be miscounted is refused" {
+  expect refusal("+2 | yes")
+    == "line 1: \"2\" isn't a name. Give each person a line, with ? for an unnamed plus-one"
+  expect refusal("Ann +1 | yes")
+    == "line 1: a name can't have a + in it. A plus-one goes on a line beneath their guest"
+  expect refusal("Ann | fish")
+    == "line 1: \"fish\" isn't a reply. Write yes or no, or leave it blank"
+  expect refusal("Ann | yes | fish | beef") == "line 1: too many fields. Write NAME | REPLY | MEAL"
+  expect refusal(each("+ # ask Ann", "Ann | yes # phoned", "Ann | yes | fish # no nuts"))
+    == "line 1: a comment (#) needs a line of its own"
+}
