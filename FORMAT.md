@@ -24,7 +24,7 @@ a person's line. Control characters other than tabs are refused everywhere, and 
 marks that change the direction of text. Lines may end with LF or CR LF.
 
 ## Indentation
-1. A household is at the margin.
+1. A household is at the margin, and has at least one guest.
 2. A guest is indented, beneath a household. Every guest in the file is indented like the first.
 3. A plus-one is indented further, beneath a guest of the same household. Every plus-one in the file
    is indented like the first. A guest may have several.

@@ -13,6 +13,7 @@ pub type Problem =
   | plus_one_without_guest
   | plus_one_not_deeper(own: Indent, guests: Indent)
   | out_of_line(own: Indent, first_of_kind: Line)
+  | empty_household
   | unnamed_guest
   | not_a_name(Text)
   | plus_in_name
@@ -40,6 +41,8 @@ fn explain(problem: Problem) -> Text {
       "this {first.kind.noun} has {describe(own)}, "
         + "but the one on line {first.number} has {describe(first.indent)}"
     )
+    :empty_household =>
+      "this household has no guests. Its whole address goes on one line, split by |"
     :unnamed_guest => "a guest needs a name. For a plus-one, write + on a line beneath their guest"
     :not_a_name(name) =>
       "\"{name}\" isn't a name. Give each person a line, with ? for an unnamed plus-one"
