@@ -1,0 +1,38 @@
+import ./households { parse }
+
+fn totals(list: Str) -> Totals { count(parse(list)) }
+
+test "an unnamed plus-one needs their own yes and their guest's, whatever the others said" {
+  guest = each("yes", "no", "")
+  plus_one = each("yes", "no", "")
+  others = each("yes", "no", "")
+  counted =
+    totals("@ a\n  Ann | {others}\n  Bob | {guest}\n    + | {plus_one} | beef\n  Cy | {others}")
+  expect (counted.by_meal.get("beef") else 0)
+    == if guest == "yes" and plus_one == "yes" { 1 } else { 0 }
+}
+
+test "a named plus-one counts on their own reply" {
+  guest = each("yes", "no", "")
+  plus_one = each("yes", "no", "")
+  counted = totals("@ a\n  Bob | {guest}\n    + Di | {plus_one} | beef")
+  expect (counted.by_meal.get("beef") else 0) == if plus_one == "yes" { 1 } else { 0 }
+}
+
+test "a named plus-one can't stand in for the guest of an unnamed one" {
+  expect totals("@ a\n  Bob | no\n    + Di | yes\n    + ? | yes").people == 1
+}
+
+test "meals add up across households, and missing ones are undecided" {
+  counted = totals("""
+    @ a
+      Ann | yes | Fish
+        + | yes
+      Bob | no | beef
+      Cy | | beef
+    @ b
+      Di | yes | fish
+      Ed | yes | undecided
+    """)
+  expect counted == Totals { people: 4, by_meal: Map.of_pairs([(some("fish"), 2), (none, 2)]) }
+}
