@@ -44,3 +44,12 @@ Case doesn't matter in a reply, a meal or any of the words below.
 - **REPLY** is `yes` or `no`. If there's none yet, leave it out, leave it blank or write `?`.
 - **MEAL** is any text. It's *undecided* if it's left out, is blank or is `?`, `-`, `undecided`,
   `unknown`, `tba` or `tbd`.
+
+## Envelopes
+Each household gets one, in the list's order, with its names and then its address. Replies don't
+change it.
+
+- Names are written in full, in the list's order: `Ann Lee, Bob Lee and Cy Lee`.
+- A guest with plus-ones has a line of their own: `Di Park and Ed Ruiz`.
+- Unnamed plus-ones end that line: `Di Park and Guest`, or `Di Park and 2 Guests`.
+- A household with no address shows `[address needed]`.
