@@ -53,3 +53,10 @@ change it.
 - A guest with plus-ones has a line of their own: `Di Park and Ed Ruiz`.
 - Unnamed plus-ones end that line: `Di Park and Guest`, or `Di Park and 2 Guests`.
 - A household with no address shows `[address needed]`.
+
+## Meal totals
+- A guest or a named plus-one is attending if their reply is `yes`.
+- An unnamed plus-one is attending if their reply is `yes` and so is their own guest's.
+
+Each person who's attending is counted once. Meals are shown in lower case and sorted, followed by
+`undecided` and the total.
