@@ -60,3 +60,11 @@ change it.
 
 Each person who's attending is counted once. Meals are shown in lower case and sorted, followed by
 `undecided` and the total.
+
+## Warnings
+These are pointed out on standard error. They don't stop the run or change the totals.
+
+- A name is listed twice. Each line is taken to be a different person.
+- A name has `and` or `&` in it. A line is only ever one person.
+- Someone has no reply, but has `yes` in their name or as their meal.
+- A named plus-one is counted, though their guest hasn't accepted.

@@ -3,9 +3,9 @@
 ## Open questions about the spec
 - **Does a named plus-one count when their guest hasn't accepted?** The spec puts that condition
   only on unnamed plus-ones, and says that everyone attending is in the totals. So a named plus-one
-  counts on their own "yes".
+  counts on their own "yes", with a warning if their guest hasn't accepted.
 - **Is a name that's listed twice one person or two?** Two people can share a name, so each line is
-  taken to be one person.
+  taken to be one person, and the repeat gets a warning.
 - **Do replies change an envelope?** Invitations go out before anyone replies, so they don't. An
   envelope names everyone who's invited, including those who have declined.
 

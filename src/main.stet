@@ -6,11 +6,12 @@ import io
 import system
 import ./households
 import ./report
+import ./warnings
 
 // Prints the envelopes and meal totals for a guest list. FILE can be - for standard input.
-// In the list, a household is "@ ADDRESS | MORE ADDRESS", at the margin. Indent each guest beneath
-// it, as "NAME | yes or no | MEAL", and each plus-one beneath their guest, as "+ NAME | REPLY |
-// MEAL", with ? for a name that you don't know.
+// Write each household at the margin, as "@ ADDRESS | MORE ADDRESS".
+// Indent each guest beneath it, as "NAME | yes or no | MEAL".
+// Indent each plus-one beneath their guest, as "+ NAME | yes or no | MEAL", with ? for no name.
 data Options { file: cli.FileOrDash }
 
 Options is cli.Cli { file as "FILE" }
@@ -22,6 +23,9 @@ fn print_report(file: [u8]) -> u8 {
   io.write_stdout(report.render(list)) catch e {
     return report_error(3, "the output is incomplete: {e}")
   }
+
+  // These come last, so that a long report doesn't scroll them away.
+  for warning in warnings.about(list) { Log.line("guestlist: {system.unquoted_line(warning)}") }
 
   0
 }

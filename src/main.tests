@@ -54,6 +54,15 @@ test "unclear indentation stops the run before anything is printed" with scenari
   })
 }
 
+test "a warning goes to standard error, and doesn't stop the run" with scenarios {
+  with_tool(() => {
+    expect run_command("-", input: "@ Elm St\n  Ann | yes\n  Ann | yes\n") == CommandResult {
+      stdout: "ENVELOPES\n\nAnn and Ann\nElm St\n\nMEALS\n\nundecided  2\nTotal      2\n",
+      stderr: "guestlist: line 3: warning: Ann is also on line 2, and is taken to be a different person\n",
+    }
+  })
+}
+
 test "a missing file or argument exits with 2" with scenarios {
   with_tool(() => {
     expect run_command("x")

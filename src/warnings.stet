@@ -1,0 +1,56 @@
+// Points out lines that are valid, but may give the caterer a wrong number.
+import unicode
+import ./entries { Rsvp }
+import ./households { Household }
+import ./meals
+
+// The warnings come in the order of their lines.
+pub fn about(households: [Household]) -> List<Text> {
+  var review = Review {}
+  for household in households {
+    for party in household.parties {
+      guest = party.guest
+      review.check_person(guest.line_number, guest.name, guest.rsvp)
+      for plus_one in party.plus_ones {
+        review.check_person(plus_one.line_number, plus_one.name, plus_one.rsvp)
+
+        // The "name" may be a stand-in that the format doesn't know, such as "her boyfriend".
+        if meals.is_attending(plus_one, guest) and guest.rsvp.reply != :accepted {
+          review.warn(
+            plus_one.line_number,
+            "this named plus-one is counted, though {guest.name} hasn't accepted",
+          )
+        }
+      }
+    }
+  }
+
+  review.warnings
+}
+
+type Review { first_line_by_name: Map<Text, Int> = Map(), warnings: List<Text> = [] }
+
+fn Review.check_person(edit self, line_number: Int, name: Text?, rsvp: Rsvp) {
+  name_key = entries.key(name else "")
+  words = unicode.split_where(name_key, char => not unicode.is_letter(char))
+  if rsvp.reply == :awaited and (words.has("yes") or rsvp.meal == "yes") {
+    @warn(line_number, "this isn't counted, as the yes is misplaced. Write NAME | REPLY | MEAL")
+  }
+
+  if words.has("and") or name_key.has('&') {
+    @warn(line_number, "this looks like more than one person, but a line counts as one")
+  }
+
+  written = name else return
+  first_line = @first_line_by_name.get_or_insert(name_key, line_number)
+  if first_line != line_number {
+    @warn(
+      line_number,
+      "{written} is also on line {first_line}, and is taken to be a different person",
+    )
+  }
+}
+
+fn Review.warn(edit self, line_number: Int, message: Str) {
+  @warnings.push("line {line_number}: warning: {message}")
+}

@@ -1,0 +1,28 @@
+import ./households { parse }
+
+fn warnings(list: Str) -> List<Text> { about(parse(list)) }
+
+test "an ordinary list has no warnings" {
+  expect warnings("@ a\n  Sandy Hayes\n    + | yes\n  Bob Yes | yes\n    +\n    + Di | yes")
+    .is_empty()
+}
+
+test "a name that's listed twice" {
+  expect warnings("@ a\n  Ann Lee | yes\n@ b\n  Bob | yes\n    + ann  LEE | yes")
+    == ["line 5: warning: ann LEE is also on line 2, and is taken to be a different person"]
+}
+
+test "two people on one line" {
+  expect warnings("@ a\n  {each("Ann and Bob", "Mr & Mrs Lee", "Ann and Guest")} | yes")
+    == ["line 2: warning: this looks like more than one person, but a line counts as one"]
+}
+
+test "a yes that isn't in the reply's field" {
+  expect warnings("@ a\n  {each("Ann, yes, fish", "Ann Yes", "Ann | | yes")}")
+    == ["line 2: warning: this isn't counted, as the yes is misplaced. Write NAME | REPLY | MEAL"]
+}
+
+test "a named plus-one who's coming without their guest" {
+  expect warnings("@ a\n  Ann | {each("no", "")}\n    + her boyfriend | yes")
+    == ["line 3: warning: this named plus-one is counted, though Ann hasn't accepted"]
+}
