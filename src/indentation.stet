@@ -22,6 +22,7 @@ spec fn is_clear(line: Line, above: [Line]) -> Bool {
   }
 }
 
+// This is kept apart from `is_deeper`, so that one slip can't change both the code and its claim.
 spec fn is_inside(inner: Indent, outer: Indent) -> Bool {
   (inner is :spaces(more) and outer is :spaces(fewer) and more > fewer)
     or (inner is :tabs(more) and outer is :tabs(fewer) and more > fewer)
@@ -76,6 +77,8 @@ pub fn check(lines: [Line]) fails Mistake {
   }
 }
 
+// Whether `sample` has the indentation of every line of its kind so far. It's none if there are
+// none.
 spec fn stands_for(sample: Line?, kind: Kind, above: [Line]) -> Bool {
   first = sample else return every line in above { line.kind != kind }
   first.kind == kind
