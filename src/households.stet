@@ -2,6 +2,7 @@
 import ./entries { Entry, Guest, PlusOne }
 import ./indentation
 import ./lines { Line }
+import ./mistakes { Mistake }
 
 // A guest, and the companions that they may bring.
 pub data Party { guest: Guest, plus_ones: List<PlusOne> }
@@ -10,14 +11,41 @@ pub data Household { address: List<Text>, parties: List<Party> }
 
 // All of the indentation is checked before any line's fields are read.
 pub fn parse(file: [u8]) -> List<Household> {
+  // Unclear indentation is refused at its first line, whatever else is wrong with the fields.
+  claim if lines.split(file) returns list and not indentation.is_all_clear(list) {
+    fails Mistake { line_number, .. } and indentation.is_first_unclear(line_number, list)
+  }
+
+  // A list is refused only for a reason that FORMAT.md gives.
+  claim succeeds
+    == (lines.split(file) returns list
+      and indentation.is_all_clear(list)
+      and has_no_empty_household(list)
+      and every line in list { entries.read(line) succeeds })
+
+  // The households hold what each line says, in the list's order, and nothing else.
+  claim if succeeds {
+    lines.split(file) returns list
+      and written_out(result).size == list.size
+      and every at, line in list { written_out(result)[at] == entries.read(line) }
+  }
+
   list = lines.split(file)
   indentation.check(list)
   refuse_empty_households(list)
   nest(list.map(line => entries.read(line)))
 }
 
+spec fn has_no_empty_household(list: [Line]) -> Bool {
+  every at, line in list {
+    if line.kind == :household { at + 1 < list.size and list[at + 1].kind == :guest }
+  }
+}
+
 // An empty household is likely half of an address, or has lost its guests to another household.
 fn refuse_empty_households(list: [Line]) {
+  claim succeeds == has_no_empty_household(list)
+
   for at, line in list {
     has_guest = list.get(at + 1) is some(next) and next.kind == :guest
     if line.kind == :household and not has_guest { fail line.mistake(:empty_household) }
@@ -37,15 +65,32 @@ spec fn parties_written_out(parties: [Party]) -> [Entry] {
   )
 }
 
+// Whether there's a household for every guest to join, and a guest for every plus-one.
+spec fn has_place_for_everyone(list: [Entry]) -> Bool {
+  every at, entry in list {
+    match entry {
+      :household(_) => true
+      :guest(_) => at > 0
+      :plus_one(_) => at > 0 and list[at - 1] is not :household(_)
+    }
+  }
+}
+
 fn nest(list: [Entry]) -> List<Household> {
+  proved require has_place_for_everyone(list)
+  claim never panics
+
   // Nobody is lost, repeated or moved.
   claim written_out(result) == list
 
   var households = List<Household>()
   for at, entry in list {
     invariant written_out(households) == list[..at]
+    invariant if at > 0 { households.size > 0 }
+    invariant if at > 0 and list[at - 1] is not :household(_) {
+      households[households.size - 1].parties.size > 0
+    }
 
-    // The check of the indentation has made sure that there's a household or a guest to join.
     match entry {
       :household(address) => households.push(Household { address, parties: [] })
       :guest(guest) => {

@@ -28,16 +28,22 @@ spec fn is_inside(inner: Indent, outer: Indent) -> Bool {
     or (inner is :tabs(more) and outer is :tabs(fewer) and more > fewer)
 }
 
+pub spec fn is_all_clear(lines: [Line]) -> Bool {
+  every at in 0..lines.size { is_clear(lines[at], lines[..at]) }
+}
+
+pub spec fn is_first_unclear(line_number: Int, lines: [Line]) -> Bool {
+  any at in 0..lines.size {
+    lines[at].number == line_number
+      and not is_clear(lines[at], lines[..at])
+      and every earlier in 0..at { is_clear(lines[earlier], lines[..earlier]) }
+  }
+}
+
 // Fails at the first line whose indentation is unclear.
 pub fn check(lines: [Line]) fails Mistake {
-  claim succeeds == every at in 0..lines.size { is_clear(lines[at], lines[..at]) }
-  claim if fails Mistake { line_number, .. } {
-    any at in 0..lines.size {
-      lines[at].number == line_number
-        and not is_clear(lines[at], lines[..at])
-        and every earlier in 0..at { is_clear(lines[earlier], lines[..earlier]) }
-    }
-  }
+  claim succeeds == is_all_clear(lines)
+  claim if fails Mistake { line_number, .. } { is_first_unclear(line_number, lines) }
 
   // No line that's accepted looks, by its indentation, like a line of another kind.
   claim if succeeds {
