@@ -36,8 +36,8 @@ have to agree, a line that slips to another level is always caught.
 ## Fields
 Case doesn't matter in a reply, a meal or any of the words below.
 
-- **ADDRESS** has any number of lines, and blank ones are dropped. Write a bare `@` if you don't
-  have the address yet.
+- **ADDRESS** has any number of lines, and blank ones are dropped, as are those with only invisible
+  characters. Write a bare `@` if you don't have the address yet.
 - **NAME** is one person, as they should appear on the envelope. It needs a letter, and can't have a
   `+`. A plus-one is *unnamed* if it's blank or is `?`, `1`, `one`, `plus one`, `plus-one`, `guest`,
   `unknown`, `tba` or `tbd`, so `+`, `+1` and `+ Guest` mean the same. A guest has to be named.

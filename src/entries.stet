@@ -26,7 +26,7 @@ pub fn read(line: Line) -> Entry {
 
   fields = line.text.split('|').map(field => unicode.words(field).join(" "))
   match line.kind {
-    :household => :household(fields.filter(field => not field.is_empty()))
+    :household => :household(fields.filter(field => not is_blank(field)))
     :guest => {
       name = read_name(line, fields[0]) else fail line.mistake(:unnamed_guest)
       :guest(Guest { line_number: line.number, name, rsvp: read_rsvp(line, fields[1..]) })
@@ -47,6 +47,9 @@ pub fn key(written: Str) -> Text {
 
   unicode.nfc(unicode.lower(unicode.words(visible).join(" ")))
 }
+
+// Pasted text can leave an invisible character behind, which mustn't pass for an address.
+fn is_blank(field: Str) -> Bool { field.chars.all(lines.is_invisible) }
 
 fn read_name(line: Line, name: Str) -> Text? {
   if name.has('#') { fail line.mistake(:comment_after_person) }

@@ -22,6 +22,11 @@ test "an address has a line for each field that isn't blank" {
   expect entry("@") == :household([])
 }
 
+test "an address line that shows nothing is blank" {
+  expect entry("@ \u{200b}") == :household([])
+  expect entry("@ Elm St | \u{feff} \u{200b} | Salem") == :household(["Elm St", "Salem"])
+}
+
 test "a person has a name, a reply and a meal" {
   rsvp = Rsvp { reply: :accepted, meal: "fish" }
   expect entry("Ann\t Lee, Jr.|YES|  Fish ")

@@ -137,7 +137,7 @@ fn split_blanks(written: Str) -> (Str, Str) {
   unicode.split_prefix_where(written, is_invisible)
 }
 
-fn is_invisible(char: Char) -> Bool { char.is_space() or unicode.is_default_ignorable(char) }
+pub fn is_invisible(char: Char) -> Bool { char.is_space() or unicode.is_default_ignorable(char) }
 
 fn split_marker(content: Str) -> (Kind, Str) {
   if content.strip_prefix("@") is some(address) { return (:household, address) }
