@@ -20,11 +20,71 @@ const unknown_names: List<Text> = [
 
 const unknown_meals: List<Text> = ["", "?", "-", "undecided", "unknown", "tba", "tbd"]
 
+// FORMAT.md's rules for fields follow. They're kept apart from the code's lists of words, so that
+// one slip can't change both.
+spec fn is_unnamed(name_key: [u8]) -> Bool {
+  name_key is "" | "?" | "1" | "one" | "plus one" | "plus-one" | "guest" | "unknown" | "tba" | "tbd"
+}
+
+spec fn is_undecided(meal_key: [u8]) -> Bool {
+  meal_key is "" | "?" | "-" | "undecided" | "unknown" | "tba" | "tbd"
+}
+
+spec fn is_valid_name(name: Str) -> Bool {
+  not name.has('#') and not name.has('+') and (is_unnamed(key(name)) or has_letter(key(name)))
+}
+
+spec fn is_valid_rsvp(fields: [Text]) -> Bool {
+  fields.size <= 2
+    and key(fields.get(0) else "") is "yes" | "no" | "" | "?"
+    and every field in fields { not field.has('#') }
+}
+
+spec fn is_rsvp_in(rsvp: Rsvp, fields: [Text]) -> Bool {
+  reply = key(fields.get(0) else "")
+  meal = key(fields.get(1) else "")
+  (rsvp.reply == :accepted) == (reply == "yes")
+    and (rsvp.reply == :declined) == (reply == "no")
+    and if is_undecided(meal) {
+      rsvp.meal is none
+    } else {
+      rsvp.meal is some(chosen) and chosen == meal
+    }
+}
+
 pub fn read(line: Line) -> Entry {
   claim if succeeds { (result is :household(_)) == (line.kind == :household) }
   claim if succeeds { (result is :guest(_)) == (line.kind == :guest) }
 
-  fields = line.text.split('|').map(field => unicode.words(field).join(" "))
+  spec written = fields_of(line)
+  claim succeeds == match line.kind {
+    :household => true
+    :guest =>
+      is_valid_name(written[0]) and not is_unnamed(key(written[0])) and is_valid_rsvp(written[1..])
+    :plus_one => is_valid_name(written[0]) and is_valid_rsvp(written[1..])
+  }
+
+  claim if succeeds and result is :household(address) {
+    address == written.filter(field => not is_blank(field))
+  }
+
+  claim if succeeds and result is :guest(guest) {
+    guest.line_number == line.number
+      and guest.name == written[0]
+      and is_rsvp_in(guest.rsvp, written[1..])
+  }
+
+  claim if succeeds and result is :plus_one(plus_one) {
+    plus_one.line_number == line.number
+      and is_rsvp_in(plus_one.rsvp, written[1..])
+      and if is_unnamed(key(written[0])) {
+        plus_one.name is none
+      } else {
+        plus_one.name == written[0]
+      }
+  }
+
+  fields = fields_of(line)
   match line.kind {
     :household => :household(fields.filter(field => not is_blank(field)))
     :guest => {
@@ -38,6 +98,15 @@ pub fn read(line: Line) -> Entry {
   }
 }
 
+fn fields_of(line: Line) -> List<Text> {
+  claim result.size == line.text.parts('|').size
+  claim every at, field in line.text.split('|').list() { result[at] == tidy(field) }
+
+  line.text.split('|').map(field => tidy(field))
+}
+
+fn tidy(field: Str) -> Text { unicode.words(field).join(" ") }
+
 // Spellings that differ only in case, spacing or invisible characters have the same key.
 pub fn key(written: Str) -> Text {
   var visible = ""
@@ -45,18 +114,20 @@ pub fn key(written: Str) -> Text {
     if not unicode.is_default_ignorable(char) { visible.push_char(char) }
   }
 
-  unicode.nfc(unicode.lower(unicode.words(visible).join(" ")))
+  unicode.nfc(unicode.lower(tidy(visible)))
 }
 
 // Pasted text can leave an invisible character behind, which mustn't pass for an address.
 fn is_blank(field: Str) -> Bool { field.chars.all(lines.is_invisible) }
+
+fn has_letter(name: Str) -> Bool { name.chars.any(unicode.is_letter) }
 
 fn read_name(line: Line, name: Str) -> Text? {
   if name.has('#') { fail line.mistake(:comment_after_person) }
   if name.has('+') { fail line.mistake(:plus_in_name) }
   name_key = key(name)
   if unknown_names.has(name_key) { return none }
-  if not name_key.chars.any(unicode.is_letter) { fail line.mistake(:not_a_name(name)) }
+  if not has_letter(name_key) { fail line.mistake(:not_a_name(name)) }
   name
 }
 
