@@ -15,7 +15,7 @@ pub fn is_attending(plus_one: PlusOne, guest: Guest) -> Bool {
 }
 
 // The meal of each person who's attending, in the spec's words and without the code's rule.
-spec fn meals_owed(households: [Household]) -> [Text?] {
+pub spec fn meals_owed(households: [Household]) -> [Text?] {
   households.flat_map(household => household.parties.flat_map(party => meals_owed_to(party)))
 }
 
@@ -34,6 +34,8 @@ pub fn count(households: [Household]) -> Totals {
     (result.by_meal.get(meal) else 0) == meals_owed(households).count(owed => owed == meal)
   }
 
+  claim every meal: Text? { result.by_meal.has(meal) == meals_owed(households).has(meal) }
+
   // The caterer cooks one meal for each person.
   claim result.by_meal.values().sum() == result.people
 
@@ -43,6 +45,8 @@ pub fn count(households: [Household]) -> Totals {
     invariant every meal: Text? {
       (by_meal.get(meal) else 0) == orders[..at].count(owed => owed == meal)
     }
+
+    invariant every meal: Text? { by_meal.has(meal) == orders[..at].has(meal) }
 
     by_meal.increment(order)
   }
