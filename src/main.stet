@@ -5,6 +5,8 @@ import cli
 import io
 import system
 import ./households
+import ./indentation
+import ./lines
 import ./report
 import ./warnings
 
@@ -16,8 +18,35 @@ data Options { file: cli.FileOrDash }
 
 Options is cli.Cli { file as "FILE" }
 
+// Apart from the help, all that's ever printed is the report for the list that was read.
+claim never uses Stdout except [io.write_stdout, cli.read, cli.report]
+
+claim before io.write_stdout(output) {
+  io.write_stdout never called and any io.Reader.read_all returned file {
+    households.parse(file) returns list and output == report.render(list)
+  }
+}
+
 fn print_report(file: [u8]) -> u8 {
   claim if households.parse(file) fails _ { result == 1 and io.write_stdout never called }
+
+  // Unclear indentation stops the run, and the message is about the first line that's unclear.
+  claim if lines.split(file) returns list and not indentation.is_all_clear(list) {
+    result == 1
+      and io.write_stdout never called
+      and households.parse(file) fails mistake
+      and indentation.is_first_unclear(mistake.line_number, list)
+      and any report_error(_, message) returned _ { message == mistake.message() }
+  }
+
+  // A valid list's report is printed whole, unless the write fails, and then the exit code says so.
+  claim if households.parse(file) returns list {
+    if io.write_stdout failed _ {
+      result == 3
+    } else {
+      result == 0 and io.printed() == report.render(list)
+    }
+  }
 
   list = households.parse(file) catch mistake { return report_error(1, mistake.message()) }
   io.write_stdout(report.render(list)) catch e {
@@ -35,6 +64,12 @@ fn report_error(exit_code: u8, message: Str) -> u8 {
 }
 
 fn main() -> u8 {
+  claim after io.Reader.read_all returned file {
+    any print_report(given) returned _ { given == file }
+  }
+
+  claim every print_report returned code { result == code }
+
   options = cli.read<Options>("guestlist") catch e { return cli.report(e) }
   file = io.reader_or_stdin(options.file.path()).read_all() catch e {
     return report_error(2, "{e}")

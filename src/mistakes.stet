@@ -21,7 +21,11 @@ pub type Problem =
   | too_many_fields
   | unknown_reply(Text)
 
-pub fn Mistake.message(self) -> Text { "line {@line_number}: {explain(@problem)}" }
+pub fn Mistake.message(self) -> Text {
+  claim result.starts_with("line " + signed_decimal(@line_number) + ": ")
+
+  "line {@line_number}: {explain(@problem)}"
+}
 
 fn explain(problem: Problem) -> Text {
   match problem {
