@@ -96,6 +96,7 @@ fn names_in(party: Party) -> List<Text> {
 }
 
 fn join_names(names: [Text]) -> Text {
+  require names.size > 0
   claim result == as_phrase(names)
 
   last = names.size - 1

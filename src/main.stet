@@ -1,6 +1,8 @@
 // guestlist FILE
 //
 // Reads a guest list, and prints its envelopes and meal totals. FORMAT.md describes the list.
+must not panic
+
 import cli
 import io
 import system
