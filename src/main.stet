@@ -62,6 +62,8 @@ fn print_report(file: [u8]) -> u8 {
 }
 
 fn report_error(exit_code: u8, message: Str) -> u8 {
+  claim result == exit_code and io.report called
+
   io.report(exit_code, "guestlist: {system.unquoted_line(message)}")
 }
 
@@ -71,6 +73,9 @@ fn main() -> u8 {
   }
 
   claim every print_report returned code { result == code }
+
+  // A run that doesn't get as far as the list says why, or else it was asked for the help.
+  claim print_report called or cli.read<Options> failed _ or (result == 2 and report_error called)
 
   options = cli.read<Options>("guestlist") catch e { return cli.report(e) }
   file = io.reader_or_stdin(options.file.path()).read_all() catch e {

@@ -11,6 +11,10 @@ pub fn is_attending(plus_one: PlusOne, guest: Guest) -> Bool {
   claim if plus_one.rsvp.reply != :accepted { not result }
   claim if plus_one.name is none and guest.rsvp.reply != :accepted { not result }
 
+  // Nobody else goes hungry.
+  claim if plus_one.rsvp.reply == :accepted and guest.rsvp.reply == :accepted { result }
+  claim if plus_one.rsvp.reply == :accepted and plus_one.name is not none { result }
+
   plus_one.rsvp.reply == :accepted and (plus_one.name is not none or guest.rsvp.reply == :accepted)
 }
 
