@@ -7,14 +7,45 @@ table Answer  | written: Str {
   shouted_yes | "YES"
   no          | "no"
   blank       | ""
+  asked       | "?"
 }
 
-table Dish     | written: Str | shown: Str {
-  beef         | "beef"       | "beef"
-  fish         | "fish"       | "fish"
-  capital_fish | "Fish"       | "fish"
-  blank        | ""           | "undecided"
-  undecided    | "Undecided"  | "undecided"
+table Dish     | written: Str  | shown: Str {
+  beef         | "beef"        | "beef"
+  fish         | "fish"        | "fish"
+  capital_fish | "Fish"        | "fish"
+  fish_pie     | "Fish \t pie" | "fish pie"
+  blank        | ""            | "undecided"
+  asked        | "?"           | "undecided"
+  dash         | "-"           | "undecided"
+  undecided    | "Undecided"   | "undecided"
+  unknown      | "unknown"     | "undecided"
+  tba          | "TBA"         | "undecided"
+  tbd          | "tbd"         | "undecided"
+}
+
+table Placeholder | written: Str {
+  asked           | " ?"
+  blank           | ""
+  digit           | "1"
+  one             | "one"
+  plus_one        | " Plus  One"
+  hyphenated      | " plus-one"
+  guest           | " Guest"
+  unknown         | " unknown"
+  tba             | " TBA"
+  tbd             | " tbd"
+  invisible       | " \u{200b}"
+}
+
+// What's written above a line. The comments would change the report if they were read.
+table Filler | written: Str? {
+  nothing    | none
+  empty      | ""
+  blanks     | " \t\u{a0}"
+  household  | "# @ 9 Old Road"
+  guest      | "   # Zed | yes | beef"
+  plus_one   | "\t #+ ? | yes | beef"
 }
 
 table Style  | guest: Str | plus_one: Str {
@@ -23,42 +54,73 @@ table Style  | guest: Str | plus_one: Str {
   tabs       | "\t"       | "\t\t"
 }
 
-data Choice { answer: Answer, dish: Dish }
+// What different editors put at the start of a file, between its lines and at its end.
+table Editor | start: Str | between: Str | end: Str {
+  bare       | ""         | "\n"         | ""
+  unix       | ""         | "\n"         | "\n"
+  windows    | "\u{feff}" | "\r\n"       | "\r\n"
+}
+
+table Separator | written: Str {
+  spaced        | " | "
+  tight         | "|"
+  tabbed        | "\t|  "
+}
+
+type Address = one_line | two_lines | missing
+
+data Choice { answer: Answer, dish: Dish, separator: Separator, omits_blanks: Bool, above: Filler }
+data Home { address: Address, above: Filler }
 
 // Each step adds a person. A household begins with its first guest, so any order is a valid list.
-type Step = household(Choice) | guest(Choice) | named(Choice) | unnamed(Choice)
+type Step = household(Home, Choice) | guest(Choice) | named(Choice) | unnamed(Placeholder, Choice)
 
 fn said_yes(choice: Choice) -> Bool { choice.answer is :yes | :shouted_yes }
 
-fn steps_of(first: Choice, rest: [Step]) -> List<Step> { [Step.household(first)] + rest }
+fn steps_of(home: Home, first: Choice, rest: [Step]) -> List<Step> {
+  [Step.household(home, first)] + rest
+}
 
-// People and addresses are named after their step, as in <G3>, so that each can be searched for.
+// People and addresses are named after their step, as in <P3>, so that no two are alike.
 fn write_list(steps: [Step], style: Style) -> List<Text> {
   var lines = List<Text>()
   for at, step in steps {
-    if step is :household(_) { lines.push("@ <A{at}>") }
-    (start, choice) = match step {
-      :household(choice) | :guest(choice) => ("{style.guest}<P{at}>", choice)
-      :named(choice) => ("{style.plus_one}+ <P{at}>", choice)
-      :unnamed(choice) => ("{style.plus_one}+ ?", choice)
+    if step is :household(home, _) {
+      if home.above.written is some(filler) { lines.push(filler) }
+      lines.push(match home.address {
+        :one_line => "@ <A{at}>"
+        :two_lines => "@<A{at}>  #4 || Salem |"
+        :missing => "@"
+      })
     }
 
-    lines.push("{start} | {choice.answer.written} | {choice.dish.written}")
+    (start, choice) = match step {
+      :household(_, choice) | :guest(choice) => ("{style.guest}<P{at}>", choice)
+      :named(choice) => ("{style.plus_one}+ <P{at}>", choice)
+      :unnamed(placeholder, choice) => ("{style.plus_one}+{placeholder.written}", choice)
+    }
+
+    var fields: List<Text> = [start, choice.answer.written, choice.dish.written]
+    while choice.omits_blanks and fields.last() == "" { fields.pop() }
+    if choice.above.written is some(filler) { lines.push(filler) }
+    lines.push(fields.join(choice.separator.written))
   }
 
   lines
 }
 
+fn Editor.save(self, lines: [Text]) -> Text { "{@start}{lines.join(@between)}{@end}" }
+
 fn dishes_served(steps: [Step]) -> List<Text> {
   var dishes = List<Text>(), has_guest_accepted = false
   for step in steps {
     match step {
-      :household(choice) | :guest(choice) => {
+      :household(_, choice) | :guest(choice) => {
         has_guest_accepted = said_yes(choice)
         if said_yes(choice) { dishes.push(choice.dish.shown) }
       }
       :named(choice) => if said_yes(choice) { dishes.push(choice.dish.shown) }
-      :unnamed(choice) => if said_yes(choice) and has_guest_accepted {
+      :unnamed(_, choice) => if said_yes(choice) and has_guest_accepted {
         dishes.push(choice.dish.shown)
       }
     }
@@ -67,61 +129,109 @@ fn dishes_served(steps: [Step]) -> List<Text> {
   dishes
 }
 
-test "the printed totals match the model" (first: Choice, rest: List<Step>, style: Style) {
-  steps = steps_of(first, rest)
-  served = dishes_served(steps)
-  var expected = List<Text>()
-  for dish in ["beef", "fish", "undecided"] {
-    count = served.count(each_dish => each_dish == dish)
-    if count > 0 or dish == "undecided" { expected.push("{dish} {count}") }
+// The lines of names for one household, whose first step is number `start` in the list.
+fn model_names(steps: [Step], start: Int) -> List<Text> {
+  var lines = List<List<Text>>(), is_line_shared = false
+  for at, step in steps {
+    if step is :named(_) | :unnamed(_, _) { continue }
+    var names: List<Text> = ["<P{start + at}>"], unnamed = 0
+    for later in at + 1..steps.size {
+      match steps[later] {
+        :named(_) => names.push("<P{start + later}>")
+        :unnamed(_, _) => unnamed += 1
+        else => break
+      }
+    }
+
+    if unnamed > 0 {
+      names.push(if unnamed == 1 { "Guest" } else { "{unnamed} Guests" })
+    }
+
+    is_alone = names.size == 1
+    if is_alone and is_line_shared {
+      lines[lines.size - 1].append(names)
+    } else {
+      lines.push(names)
+    }
+
+    is_line_shared = is_alone
   }
 
-  expected.push("Total {served.size}")
-  printed = render(parse(write_list(steps, style).join("\n")))
-  (_, some(totals)) = printed.cut_text("MEALS\n\n") else panic("no totals")
-  expect totals.lines().map(row => row.words().list().join(" ")) == expected
+  lines.map(names => {
+    var line = ""
+    for at, name in names {
+      line.add(if at == 0 { "" } else if at == names.size - 1 { " and " } else { ", " })
+      line.add(name)
+    }
+
+    line
+  })
 }
 
-test "everyone is on their own household's envelope, once" (
+fn model_envelopes(steps: [Step]) -> Text {
+  var envelopes = ""
+  for at, step in steps {
+    :household(home, _) = step else continue
+    others = steps[at + 1..].find_where(later => later is :household(_, _)) else steps.size - at - 1
+    for line in model_names(steps[at..at + 1 + others], at) { envelopes.add("{line}\n") }
+    envelopes.add(match home.address {
+      :one_line => "<A{at}>\n\n"
+      :two_lines => "<A{at}> #4\nSalem\n\n"
+      :missing => "[address needed]\n\n"
+    })
+  }
+
+  envelopes
+}
+
+fn model_totals(steps: [Step]) -> Text {
+  served = dishes_served(steps)
+  width = "{served.size}".size
+  var totals = ""
+  for dish in ["beef", "fish", "fish pie", "undecided"] {
+    count = served.count(each_dish => each_dish == dish)
+    if count > 0 or dish == "undecided" {
+      totals.add("{dish.pad_end(9)}  {"{count}".pad_start(width)}\n")
+    }
+  }
+
+  totals + "Total      {served.size}\n"
+}
+
+test "the whole report matches the model" (
+  home: Home,
   first: Choice,
   rest: List<Step>,
   style: Style,
+  editor: Editor,
 ) {
-  steps = steps_of(first, rest)
-  printed = render(parse(write_list(steps, style).join("\n")))
-  blocks = printed.split_text("\n\n").list()
-  envelopes = blocks[1..blocks.size - 2]
-  expect envelopes.size == steps.count(step => step is :household(_))
-
-  var household = -1
-  for at, step in steps {
-    if step is :household(_) {
-      household += 1
-      expect envelopes[household].ends_with("\n<A{at}>")
-    }
-
-    if step is :unnamed(_) {
-      expect envelopes[household].contains(" Guest")
-    } else {
-      expect envelopes[household].contains("<P{at}>") and printed.count("<P{at}>") == 1
-    }
-  }
+  steps = steps_of(home, first, rest)
+  expect render(parse(editor.save(write_list(steps, style))))
+    == "ENVELOPES\n\n{model_envelopes(steps)}MEALS\n\n{model_totals(steps)}"
 }
 
 test "a line that slips to another level is always caught" (
+  home: Home,
   first: Choice,
   rest: List<Step>,
   style: Style,
+  editor: Editor,
   position: u16,
 ) {
-  // The first three lines set the indentation, so the slip is reported at its own line.
-  var lines = write_list(steps_of(first, [Step.unnamed(first), Step.guest(first)] + rest), style)
-  at = 3 + Int(position) % (lines.size - 3)
+  // The first three entries set the indentation, so the slip is reported at its own line.
+  steps = steps_of(home, first, [Step.unnamed(:asked, first), Step.guest(first)] + rest)
+  var lines = write_list(steps, style)
+  var entries = List<Int>()
+  for at, line in lines {
+    if not Filler.all.any(filler => filler.written == line) { entries.push(at) }
+  }
+
+  at = entries[3 + Int(position) % (entries.size - 3)]
   original = copy lines[at]
   for indent in ["", " ", "{style.guest}", "{style.plus_one}", "{style.plus_one} ", "\t\t\t"] {
     lines[at] = "{indent}{original.trim_start()}"
     if lines[at] == original { continue }
-    _ = parse(lines.join("\n")) catch mistake {
+    _ = parse(editor.save(lines)) catch mistake {
       expect mistake.message().starts_with("line {at + 1}: unclear indentation")
       continue
     }
