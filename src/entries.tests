@@ -71,3 +71,43 @@ test "a line that could be miscounted is refused" {
   expect refusal(each("+ # ask Ann", "Ann | yes # phoned", "Ann | yes | fish # no nuts"))
     == "line 1: a comment (#) needs a line of its own"
 }
+
+// The claims take `tidy`, `key`, `is_blank` and `has_letter` as given, so these tests pin them
+// down.
+table Piece   | written: Str | in_key: Str | is_space: Bool {
+  small       | "a"          | "a"         | false
+  capital     | "B"          | "b"         | false
+  digit       | "7"          | "7"         | false
+  hyphen      | "-"          | "-"         | false
+  accented    | "É"          | "é"         | false
+  decomposed  | "e\u{301}"   | "é"         | false
+  unaccented  | "e"          | "e"         | false
+  chinese     | "李"         | "李"        | false
+  zero_width  | "\u{200b}"   | ""          | false
+  soft_hyphen | "\u{ad}"     | ""          | false
+  space       | " "          | " "         | true
+  tab         | "\t"         | " "         | true
+  no_break    | "\u{a0}"     | " "         | true
+}
+
+fn single_spaced(parts: [Text]) -> Text { parts.join("").words().list().join(" ") }
+
+test "tidying changes only spaces, and a key only what doesn't show or is case" (
+  pieces: List<Piece>,
+) {
+  field = pieces.map(piece => "{piece.written}").join("")
+  expect tidy(field)
+    == single_spaced(pieces.map(piece => if piece.is_space { " " } else { "{piece.written}" }))
+  expect key(field) == single_spaced(pieces.map(piece => "{piece.in_key}"))
+  expect is_blank(field) == pieces.all(piece => piece.in_key.is_blank())
+  expect has_letter(field) == pieces.any(
+    piece => piece is :small | :capital | :accented | :decomposed | :unaccented | :chinese
+  )
+}
+
+test "a word that only resembles a placeholder or a reply isn't taken for one" {
+  name = each("Guest Lee", "Tba Ng", "Onegin", "Uno")
+  expect plus_one_name("+ {name} | yes") == name
+  expect rsvp_of("Ann | yes | unknown fish").meal == "unknown fish"
+  expect refusal("Ann | {each("yes?", "y", "not yet", "yes no", "tbd")}").contains("isn't a reply")
+}

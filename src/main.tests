@@ -54,6 +54,20 @@ test "unclear indentation stops the run before anything is printed" with scenari
   })
 }
 
+test "a mistake at any stage stops the run, with its line" with scenarios {
+  (line, problem) = each(
+    ("  Bob\u{7}", "remove the hidden control character U+0007"),
+    ("@ Oak St", "this household has no guests. Its whole address goes on one line, split by |"),
+    ("    + ? | maybe", "\"maybe\" isn't a reply. Write yes or no, or leave it blank"),
+  )
+
+  // The repeated name would get a warning if the run went on.
+  with_tool(() => {
+    expect run_command("-", input: "@ Elm St\n  Ann\n  Ann\n# Later\n{line}\n")
+      == CommandResult { exit_code: 1, stderr: "guestlist: line 5: {problem}\n" }
+  })
+}
+
 test "a warning goes to standard error, and doesn't stop the run" with scenarios {
   with_tool(() => {
     expect run_command("-", input: "@ Elm St\n  Ann | yes\n  Ann | yes\n") == CommandResult {

@@ -26,3 +26,26 @@ test "a named plus-one who's coming without their guest" {
   expect warnings("@ a\n  Ann | {each("no", "")}\n    + her boyfriend | yes")
     == ["line 3: warning: this named plus-one is counted, though Ann hasn't accepted"]
 }
+
+test "warnings come in the order of their lines, and a repeat names the first of them" {
+  expect warnings("""
+    # Comments and blank lines count.
+    @ a
+      Ann | no
+
+        + Bo & Cy | yes
+      ann
+    @ b
+      Di | yes
+        + | | yes
+        + Ed | yes
+      ANN | no
+    """)
+    == [
+      "line 5: warning: this looks like more than one person, but a line counts as one",
+      "line 5: warning: this named plus-one is counted, though Ann hasn't accepted",
+      "line 6: warning: ann is also on line 3, and is taken to be a different person",
+      "line 9: warning: this isn't counted, as the yes is misplaced. Write NAME | REPLY | MEAL",
+      "line 11: warning: ANN is also on line 3, and is taken to be a different person",
+    ]
+}
