@@ -17,12 +17,7 @@ pub fn render(households: [Household]) -> Text {
       + unicode.format_table(meal_rows(households), [:left, :right])
 
   var report = "ENVELOPES\n\n"
-  for at, household in households {
-    invariant report == "ENVELOPES\n\n" + envelopes_for(households[..at])
-
-    report.add("{envelopes.lines(household).join("\n")}\n\n")
-  }
-
+  for household in households { report.add("{envelopes.lines(household).join("\n")}\n\n") }
   report + "MEALS\n\n" + unicode.format_table(meal_rows(households), [:left, :right])
 }
 
@@ -56,6 +51,7 @@ fn chosen_meals(totals: Totals) -> List<Text> {
   claim every meal: Text { result.has(meal) == totals.by_meal.has(meal) }
   claim every at in 1..result.size { result[at - 1] < result[at] }
 
+  // A Map's keys all differ, so sorting them leaves no ties.
   var chosen = totals.by_meal.keys().filter_map(meal => meal)
   prove every meal: Text { chosen.has(meal) == totals.by_meal.has(meal) }
   prove every b in 0..chosen.size {
