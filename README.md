@@ -36,21 +36,49 @@ run with exit code 1. A wrong argument or an unreadable file exits with 2, and o
 written with 3. Warnings, such as for a name that's listed twice, go to standard error.
 
 ## What's proved
+These hold for every file, and join up from the bytes that were read to the report that's printed.
+
+**Reading the list**
+- A list is accepted exactly when it follows FORMAT.md's rules for lines, indentation and fields.
+- Nobody is lost, repeated or moved. Every line that isn't blank or a comment becomes one household
+  or person, under the nearest household or guest above it.
+- Addresses, names, replies and meals come from their own fields. Only `yes` accepts, and only
+  FORMAT.md's placeholders make a plus-one unnamed or a meal undecided.
+- Unclear indentation stops the run, and the message has the number of the first line that's
+  unclear. Only a control character or text that isn't UTF-8 is reported ahead of it. In a list
+  that's accepted, no two kinds of line share an indentation.
+
+**Envelopes**
+- Each household gets one, in the list's order, with its own address and worded as FORMAT.md says.
+- Everyone who's invited is on it once. Plus-ones are on their own guest's line, which has no other
+  guest, and which says how many of them are unnamed.
+
+**Meals**
 - An unnamed plus-one is counted exactly when they're marked as coming and their own guest has
   accepted. Guests and named plus-ones are counted exactly when they've accepted.
 - Each of those people is counted once, under their meal or as undecided, and the meals add up to
   the total.
-- Grouping the lines into households loses, repeats and moves nobody.
-- The check of the indentation passes exactly when the lines are indented as FORMAT.md says, and
-  otherwise names the first line that isn't. If it passes, no two kinds of line share an indentation.
-- A list that's refused exits with 1, and no report is written.
+- The table has one row with the right count for each meal that they chose, in sorted order, then
+  undecided and the total, and no other rows.
+
+**The command**
+- A valid list's report is printed whole and the run exits with 0, or else the write failed and it
+  exits with 3.
+- A list that's refused exits with 1, and nothing goes to standard output. Apart from what the
+  argument parser prints, such as the help, nothing but the report ever does.
+- No list makes it panic. That doesn't cover running out of memory.
 
 ## What's only tested
-- Turning the text into lines and fields: measuring the indentation, numbering the lines, and
-  recognizing names, replies, meals and placeholders.
-- That every list goes through the check of the indentation, and that an empty household is refused.
-- The wording of envelopes, messages and warnings, and the printing of the totals.
+The proofs take the first three as given, so a slip there wouldn't fail a proof.
 
-The tests compare the printed report with a plain model on generated lists, and run the built
-program on 100,000 households. That each person has a household or a guest to join is checked again
-at run time, as they're grouped.
+- How a field's text is cleaned up: evening out its spaces, ignoring case and invisible characters,
+  and deciding whether it's blank or has a letter. Those are `tidy`, `key`, `is_blank` and
+  `has_letter` in src/entries.stet.
+- Turning the table's rows into lined-up text, which a library does.
+- Reading the arguments, and opening the file that they name.
+- The wording of messages, that they reach standard error, and the line number of any mistake other
+  than unclear indentation.
+- Warnings.
+
+The tests also compare the whole report with a plain model on generated lists, and run the built
+program on 100,000 households. No rule relies on a check at run time.
