@@ -36,3 +36,13 @@ test "meals add up across households, and missing ones are undecided" {
     """)
   expect counted == Totals { people: 4, by_meal: Map.of_pairs([(some("fish"), 2), (none, 2)]) }
 }
+
+test "a stand-in for a name gets no meal when their guest has declined" {
+  name = each("plus 1", "plus\u{2011}one", "(Guest)", "Guest?", "T.B.D.")
+  expect totals("@ a\n  Ann | no\n    + {name} | yes | beef").people == 0
+}
+
+test "a stand-in for a meal is counted as undecided" {
+  meal = each("??", "\u{2014}", "(TBD)")
+  expect totals("@ a\n  Ann | yes | {meal}").by_meal == Map.of_pairs([(none, 1)])
+}
