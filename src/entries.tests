@@ -60,6 +60,59 @@ test "a placeholder isn't a name" {
   expect plus_one_name("+ Christopher Guest") == "Christopher Guest"
 }
 
+// What people, and editors that correct them, put around and between words.
+table Mark  | written: Str {
+  space     | " "
+  full_stop | "."
+  question  | "?"
+  hyphen    | "-"
+  no_break  | "\u{2011}"
+  long_dash | "\u{2014}"
+  ellipsis  | "…"
+  low_line  | "_"
+  star      | "*"
+  quote     | "\""
+  curly     | "”"
+  round     | "("
+  square    | "]"
+  angle     | "<"
+  wide      | "？"
+}
+
+data Punctuation { before: List<Mark>, between: Mark, after: List<Mark> }
+
+fn Punctuation.apply(self, phrase: Str) -> Text {
+  @before.map(mark => "{mark.written}").join("")
+    + phrase.replace(" ", @between.written)
+    + @after.map(mark => "{mark.written}").join("")
+}
+
+test "punctuation never decides whether a plus-one is named" (marks: Punctuation) {
+  for phrase in [
+    "one", "Plus One", "plus 1", "PlusOne", "plus1", "Guest", "unknown", "TBA", "tbd",
+  ] {
+    expect plus_one_name("+ {marks.apply(phrase)} | yes") is none
+  }
+
+  for phrase in ["T B A", "t b d"] {
+    expect plus_one_name("+ {marks.apply(phrase)} | yes") is none
+  }
+
+  for name in ["Jo Guest", "T Ba", "O Ne", "Plus Ng", "李 明"] {
+    expect plus_one_name("+ {marks.apply(name)} | yes") == tidy(marks.apply(name))
+  }
+}
+
+test "punctuation never decides whether a meal is chosen" (marks: Punctuation) {
+  for phrase in ["", "Undecided", "unknown", "TBA", "tbd", "T B A", "t b d"] {
+    expect rsvp_of("Ann | yes | {marks.apply(phrase)}").meal is none
+  }
+
+  for meal in ["fish", "t bone", "unknown fish", "2", "🐟"] {
+    expect rsvp_of("Ann | yes | {marks.apply(meal)}").meal == tidy(marks.apply(meal))
+  }
+}
+
 test "a line that could be miscounted is refused" {
   expect refusal("+2 | yes")
     == "line 1: \"2\" isn't a name. Give each person a line, with ? for an unnamed plus-one"
