@@ -38,12 +38,16 @@ Case doesn't matter in a reply, a meal or any of the words below.
 
 - **ADDRESS** has any number of lines, and blank ones are dropped, as are those with only invisible
   characters. Write a bare `@` if you don't have the address yet.
-- **NAME** is one person, as they should appear on the envelope. It needs a letter, and can't have a
-  `+`. A plus-one is *unnamed* if it's blank or is `?`, `1`, `one`, `plus one`, `plus-one`, `guest`,
-  `unknown`, `tba` or `tbd`, so `+`, `+1` and `+ Guest` mean the same. A guest has to be named.
+- **NAME** is one person, as they should appear on the envelope. It can't have a `+`, and needs a
+  letter unless it's blank, `?` or `1`. A plus-one is *unnamed* if it's one of those three, or is
+  `one`, `plus one`, `plusone`, `plus 1`, `plus1`, `guest`, `unknown`, `tba` or `tbd`. So `+`, `+1`
+  and `+ Guest` mean the same. A guest has to be named.
 - **REPLY** is `yes` or `no`. If there's none yet, leave it out, leave it blank or write `?`.
-- **MEAL** is any text. It's *undecided* if it's left out, is blank or is `?`, `-`, `undecided`,
-  `unknown`, `tba` or `tbd`.
+- **MEAL** is any text. It's *undecided* if it's left out, is blank, is only punctuation such as `?`
+  or `-`, or is `undecided`, `unknown`, `tba` or `tbd`.
+
+In those words for an unnamed plus-one or an undecided meal, punctuation is taken as a space, and
+`tba` and `tbd` may be spaced out. So `(Guest)`, `plus-one` and `T.B.D.` are among them.
 
 ## Envelopes
 Each household gets one, in the list's order, with its names and then its address. Replies don't

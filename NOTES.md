@@ -5,7 +5,8 @@
   only on unnamed plus-ones, and says that everyone attending is in the totals. So a named plus-one
   counts on their own "yes", with a warning if their guest hasn't accepted.
 - **Which words stand for an unnamed plus-one?** Only those that FORMAT.md lists. Any other, such
-  as "plus 1" or "her boyfriend", is taken as a name, so it gets that warning and is still counted.
+  as "date", "TBC", "Guest 2" or "her boyfriend", is taken as a name. It's printed on the envelope,
+  and if the guest hasn't accepted, it gets that warning and is still counted.
 - **Is a name that's listed twice one person or two?** Two people can share a name, so each line is
   taken to be one person, and the repeat gets a warning.
 - **Do replies change an envelope?** Invitations go out before anyone replies, so they don't. An

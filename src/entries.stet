@@ -13,25 +13,30 @@ pub data PlusOne { line_number: Int, name: Text?, rsvp: Rsvp }
 pub type Entry = household(address: List<Text>) | guest(Guest) | plus_one(PlusOne)
 
 // What people write for a name or a meal that they don't know yet. Taking "+1" or "+ Guest" for a
-// name would order a meal for the companion of someone who isn't coming.
+// name would order a meal for the companion of someone who isn't coming. They're in the form that
+// `wording` gives.
 const unknown_names: List<Text> = [
-  "", "?", "1", "one", "plus one", "plus-one", "guest", "unknown", "tba", "tbd",
+  "", "1", "one", "plus one", "plusone", "plus 1", "plus1", "guest", "unknown", "tba", "t b a",
+  "tbd", "t b d",
 ]
 
-const unknown_meals: List<Text> = ["", "?", "-", "undecided", "unknown", "tba", "tbd"]
+const unknown_meals: List<Text> = ["", "undecided", "unknown", "tba", "t b a", "tbd", "t b d"]
 
 // FORMAT.md's rules for fields follow. They're kept apart from the code's lists of words, so that
 // one slip can't change both.
-spec fn is_unnamed(name_key: [u8]) -> Bool {
-  name_key is "" | "?" | "1" | "one" | "plus one" | "plus-one" | "guest" | "unknown" | "tba" | "tbd"
+spec fn is_unnamed(words: [u8]) -> Bool {
+  is_not_known_yet(words)
+    or words is "1" | "one" | "plus one" | "plusone" | "plus 1" | "plus1" | "guest"
 }
 
-spec fn is_undecided(meal_key: [u8]) -> Bool {
-  meal_key is "" | "?" | "-" | "undecided" | "unknown" | "tba" | "tbd"
+spec fn is_undecided(words: [u8]) -> Bool { is_not_known_yet(words) or words is "undecided" }
+
+spec fn is_not_known_yet(words: [u8]) -> Bool {
+  words is "" | "unknown" | "tba" | "t b a" | "tbd" | "t b d"
 }
 
 spec fn is_valid_name(name: Str) -> Bool {
-  not name.has('#') and not name.has('+') and (is_unnamed(key(name)) or has_letter(key(name)))
+  not name.has('#') and not name.has('+') and (key(name) is "" | "?" | "1" or has_letter(key(name)))
 }
 
 spec fn is_valid_rsvp(fields: [Text]) -> Bool {
@@ -42,13 +47,13 @@ spec fn is_valid_rsvp(fields: [Text]) -> Bool {
 
 spec fn is_rsvp_in(rsvp: Rsvp, fields: [Text]) -> Bool {
   reply = key(fields.get(0) else "")
-  meal = key(fields.get(1) else "")
+  meal = fields.get(1) else ""
   (rsvp.reply == :accepted) == (reply == "yes")
     and (rsvp.reply == :declined) == (reply == "no")
-    and if is_undecided(meal) {
+    and if is_undecided(wording(meal)) {
       rsvp.meal is none
     } else {
-      rsvp.meal is some(chosen) and chosen == meal
+      rsvp.meal is some(chosen) and chosen == key(meal)
     }
 }
 
@@ -59,8 +64,9 @@ pub fn read(line: Line) -> Entry {
   spec written = fields_of(line)
   claim succeeds == match line.kind {
     :household => true
-    :guest =>
-      is_valid_name(written[0]) and not is_unnamed(key(written[0])) and is_valid_rsvp(written[1..])
+    :guest => is_valid_name(written[0])
+      and not is_unnamed(wording(written[0]))
+      and is_valid_rsvp(written[1..])
     :plus_one => is_valid_name(written[0]) and is_valid_rsvp(written[1..])
   }
 
@@ -77,7 +83,7 @@ pub fn read(line: Line) -> Entry {
   claim if succeeds and result is :plus_one(plus_one) {
     plus_one.line_number == line.number
       and is_rsvp_in(plus_one.rsvp, written[1..])
-      and if is_unnamed(key(written[0])) {
+      and if is_unnamed(wording(written[0])) {
         plus_one.name is none
       } else {
         plus_one.name == written[0]
@@ -117,6 +123,17 @@ pub fn key(written: Str) -> Text {
   unicode.nfc(unicode.lower(tidy(visible)))
 }
 
+// A field's key with its punctuation taken as spaces, so that "(T.B.D.)" is "t b d". Closing the
+// gaps up would take the name "T. Ba" for a placeholder.
+fn wording(field: Str) -> Text {
+  tidy(unicode.split_where(key(field), is_punctuation).join(" "))
+}
+
+// This includes signs such as < and ~, but not pictures, since an emoji can stand for a meal.
+fn is_punctuation(char: Char) -> Bool {
+  unicode.is_punctuation_or_symbol(char) and unicode.category(char) != :other_symbol
+}
+
 // Pasted text can leave an invisible character behind, which mustn't pass for an address.
 fn is_blank(field: Str) -> Bool { field.chars.all(lines.is_invisible) }
 
@@ -126,9 +143,11 @@ fn read_name(line: Line, name: Str) -> Text? {
   if name.has('#') { fail line.mistake(:comment_after_person) }
   if name.has('+') { fail line.mistake(:plus_in_name) }
   name_key = key(name)
-  if unknown_names.has(name_key) { return none }
-  if not has_letter(name_key) { fail line.mistake(:not_a_name(name)) }
-  name
+  if name_key is not "" | "?" | "1" and not has_letter(name_key) {
+    fail line.mistake(:not_a_name(name))
+  }
+
+  if unknown_names.has(wording(name)) { none } else { name }
 }
 
 fn read_rsvp(line: Line, fields: [Text]) -> Rsvp {
@@ -136,8 +155,8 @@ fn read_rsvp(line: Line, fields: [Text]) -> Rsvp {
   if fields.size > 2 { fail line.mistake(:too_many_fields) }
   written_reply = fields.get(0) else ""
   reply = reply_for(key(written_reply)) else fail line.mistake(:unknown_reply(written_reply))
-  meal = key(fields.get(1) else "")
-  Rsvp { reply, meal: if unknown_meals.has(meal) { none } else { meal } }
+  meal = fields.get(1) else ""
+  Rsvp { reply, meal: if unknown_meals.has(wording(meal)) { none } else { key(meal) } }
 }
 
 table reply_for(word: Str) -> Reply? {

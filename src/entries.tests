@@ -116,6 +116,7 @@ test "punctuation never decides whether a meal is chosen" (marks: Punctuation) {
 test "a line that could be miscounted is refused" {
   expect refusal("+2 | yes")
     == "line 1: \"2\" isn't a name. Give each person a line, with ? for an unnamed plus-one"
+  expect refusal("+{each("-", "??", "-1")} | yes").contains("isn't a name")
   expect refusal("Ann +1 | yes")
     == "line 1: a name can't have a + in it. A plus-one goes on a line beneath their guest"
   expect refusal("Ann | fish")
