@@ -93,3 +93,14 @@ test "output that can't be written exits with 3" with scenarios {
     expect process.wait_for_exit(1m) == 3
   })
 }
+
+test "a number ahead of a name stops the run" with scenarios {
+  name = each("2 guests", "1 Tom Walsh")
+  with_tool(() => {
+    expect run_command("-", input: "@ Elm St\n  Ann | yes\n    +{name} | yes | beef\n")
+      == CommandResult {
+        exit_code: 1,
+        stderr: "guestlist: line 3: a name can't begin with a number. Give each person a line, as in \"+ Tom\" or \"+ ?\"\n",
+      }
+  })
+}
