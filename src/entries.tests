@@ -126,6 +126,19 @@ test "a line that could be miscounted is refused" {
     == "line 1: a comment (#) needs a line of its own"
 }
 
+test "a count is never taken for part of one person's name" (count: u16, marks: Punctuation) {
+  for marker in ["", "+", "+ "] {
+    for people in ["guests", "Guest", "kids", "Tom Walsh", "李明"] {
+      expect refusal("{marker}{marks.apply("{count} {people}")} | yes")
+        .starts_with("line 1: a name can't begin with a number")
+    }
+
+    for name in ["{count}nd Lt Ann Lee", "{count}LT Lee", "Tom Walsh {count}"] {
+      expect refusal("{marker}{marks.apply(name)} | yes") == "accepted"
+    }
+  }
+}
+
 // The claims take `tidy`, `key`, `is_blank` and `has_letter` as given, so these tests pin them
 // down.
 table Piece   | written: Str | in_key: Str | is_space: Bool {
