@@ -38,10 +38,11 @@ Case doesn't matter in a reply, a meal or any of the words below.
 
 - **ADDRESS** has any number of lines, and blank ones are dropped, as are those with only invisible
   characters. Write a bare `@` if you don't have the address yet.
-- **NAME** is one person, as they should appear on the envelope. It can't have a `+`, and needs a
-  letter unless it's blank, `?` or `1`. A plus-one is *unnamed* if it's one of those three, or is
-  `one`, `plus one`, `plusone`, `plus 1`, `plus1`, `guest`, `unknown`, `tba` or `tbd`. So `+`, `+1`
-  and `+ Guest` mean the same. A guest has to be named.
+- **NAME** is one person, as they should appear on the envelope. It can't have a `+`. Unless it's
+  blank, `?` or `1`, it needs a letter, and its first word can't be a number, as in `+2 kids` or
+  `+1 Tom`. A plus-one is *unnamed* if it's blank or is `?`, `1`, `one`, `plus one`, `plusone`,
+  `plus 1`, `plus1`, `guest`, `unknown`, `tba` or `tbd`. So `+`, `+1` and `+ Guest` mean the same.
+  A guest has to be named.
 - **REPLY** is `yes` or `no`. If there's none yet, leave it out, leave it blank or write `?`.
 - **MEAL** is any text. It's *undecided* if it's left out, is blank, is only punctuation such as `?`
   or `-`, or is `undecided`, `unknown`, `tba` or `tbd`.

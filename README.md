@@ -72,8 +72,9 @@ These hold for every file, and join up from the bytes that were read to the repo
 The proofs take the first three as given, so a slip there wouldn't fail a proof.
 
 - How a field's text is cleaned up: evening out its spaces, ignoring case, punctuation and
-  invisible characters, and deciding whether it's blank or has a letter. Those are `tidy`, `key`,
-  `wording`, `is_blank` and `has_letter` in src/entries.stet.
+  invisible characters, and deciding whether it's blank, has a letter or begins with a number. Those
+  are `tidy`, `key`, `wording`, `is_blank`, `has_letter` and `begins_with_number` in
+  src/entries.stet.
 - Turning the table's rows into lined-up text, which a library does.
 - Reading the arguments, and opening the file that they name.
 - The wording of messages, that they reach standard error, and the line number of any mistake other

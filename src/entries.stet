@@ -36,7 +36,9 @@ spec fn is_not_known_yet(words: [u8]) -> Bool {
 }
 
 spec fn is_valid_name(name: Str) -> Bool {
-  not name.has('#') and not name.has('+') and (key(name) is "" | "?" | "1" or has_letter(key(name)))
+  not name.has('#')
+    and not name.has('+')
+    and (key(name) is "" | "?" | "1" or (has_letter(key(name)) and not begins_with_number(name)))
 }
 
 spec fn is_valid_rsvp(fields: [Text]) -> Bool {
@@ -139,12 +141,18 @@ fn is_blank(field: Str) -> Bool { field.chars.all(lines.is_invisible) }
 
 fn has_letter(name: Str) -> Bool { name.chars.any(unicode.is_letter) }
 
+// The number has to be a word by itself, since "2nd Lt." and "2LT" are titles.
+fn begins_with_number(name: Str) -> Bool {
+  unicode.words(wording(name)).first() is some(word) and word.chars.all(unicode.is_digit)
+}
+
 fn read_name(line: Line, name: Str) -> Text? {
   if name.has('#') { fail line.mistake(:comment_after_person) }
   if name.has('+') { fail line.mistake(:plus_in_name) }
   name_key = key(name)
-  if name_key is not "" | "?" | "1" and not has_letter(name_key) {
-    fail line.mistake(:not_a_name(name))
+  if name_key is not "" | "?" | "1" {
+    if not has_letter(name_key) { fail line.mistake(:not_a_name(name)) }
+    if begins_with_number(name) { fail line.mistake(:number_before_name) }
   }
 
   if unknown_names.has(wording(name)) { none } else { name }

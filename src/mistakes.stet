@@ -16,6 +16,7 @@ pub type Problem =
   | empty_household
   | unnamed_guest
   | not_a_name(Text)
+  | number_before_name
   | plus_in_name
   | comment_after_person
   | too_many_fields
@@ -50,6 +51,8 @@ fn explain(problem: Problem) -> Text {
     :unnamed_guest => "a guest needs a name. For a plus-one, write + on a line beneath their guest"
     :not_a_name(name) =>
       "\"{name}\" isn't a name. Give each person a line, with ? for an unnamed plus-one"
+    :number_before_name =>
+      "a name can't begin with a number. Give each person a line, as in \"+ Tom\" or \"+ ?\""
     :plus_in_name => "a name can't have a + in it. A plus-one goes on a line beneath their guest"
     :comment_after_person => "a comment (#) needs a line of its own"
     :too_many_fields => "too many fields. Write NAME | REPLY | MEAL"
