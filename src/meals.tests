@@ -46,3 +46,14 @@ test "a stand-in for a meal is counted as undecided" {
   meal = each("??", "\u{2014}", "(TBD)")
   expect totals("@ a\n  Ann | yes | {meal}").by_meal == Map.of_pairs([(none, 1)])
 }
+
+test "a meal that's typed in two ways has one count" {
+  (one_way, another) = each(
+    ("Weißwurst", "WEISSWURST"),
+    ("İskender", "iskender"),
+    ("\u{fb01}sh", "fish"),
+    ("Kid’s meal", "Kid's meal"),
+  )
+
+  expect totals("@ a\n  Ann | yes | {one_way}\n  Bob | yes | {another}").by_meal.values() == [2]
+}

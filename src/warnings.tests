@@ -12,6 +12,12 @@ test "a name that's listed twice" {
     == ["line 5: warning: ann LEE is also on line 2, and is taken to be a different person"]
 }
 
+test "a name that's listed twice, and typed in two ways" {
+  (one_way, another) = each(("Pat O’Neil", "Pat O'Neil"), ("Jan Weiß", "JAN WEISS"))
+  expect warnings("@ a\n  {one_way} | yes\n@ b\n  {another} | yes")
+    == ["line 4: warning: {another} is also on line 2, and is taken to be a different person"]
+}
+
 test "two people on one line" {
   expect warnings("@ a\n  {each("Ann and Bob", "Mr & Mrs Lee", "Ann and Guest")} | yes")
     == ["line 2: warning: this looks like more than one person, but a line counts as one"]
