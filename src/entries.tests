@@ -150,6 +150,9 @@ table Piece   | written: Str | in_key: Str | is_space: Bool {
   decomposed  | "e\u{301}"   | "é"         | false
   unaccented  | "e"          | "e"         | false
   chinese     | "李"         | "李"        | false
+  apostrophe  | "'"          | "'"         | false
+  closing     | "’"          | "'"         | false
+  opening     | "‘"          | "'"         | false
   zero_width  | "\u{200b}"   | ""          | false
   soft_hyphen | "\u{ad}"     | ""          | false
   space       | " "          | " "         | true
@@ -159,7 +162,7 @@ table Piece   | written: Str | in_key: Str | is_space: Bool {
 
 fn single_spaced(parts: [Text]) -> Text { parts.join("").words().list().join(" ") }
 
-test "tidying changes only spaces, and a key only what doesn't show or is case" (
+test "tidying changes only spaces, and a key only case, apostrophes and what doesn't show" (
   pieces: List<Piece>,
 ) {
   field = pieces.map(piece => "{piece.written}").join("")
@@ -170,6 +173,26 @@ test "tidying changes only spaces, and a key only what doesn't show or is case" 
   expect has_letter(field) == pieces.any(
     piece => piece is :small | :capital | :accented | :decomposed | :unaccented | :chinese
   )
+}
+
+test "every letter has one key, whatever its case" {
+  for code in 0..=0x10_ffff {
+    char = Char.of(u32(code)) else continue
+
+    // The capital of a dotless i is I, whose small form is i in most languages.
+    if char == 'ı' or not (unicode.is_letter(char) or unicode.is_lower(char)) { continue }
+    written = "{char}"
+    for recased in [unicode.upper(written), unicode.lower(written), unicode.lower_simple(written)] {
+      if recased == written { continue }
+      expect key("a{recased}") == key("a{written}")
+      expect key("{recased}a") == key("{written}a")
+    }
+  }
+}
+
+test "a key is spelled as a meal should be shown" {
+  expect key("ΓΎΡΟΣ ΣΟΥΒΛΆΚΙ") == "γύρος σουβλάκι"
+  expect key("İskender Balık") == "iskender balık"
 }
 
 test "a word that only resembles a placeholder or a reply isn't taken for one" {
