@@ -34,7 +34,9 @@ Anything else is unclear, and stops the run. Because a line's first character an
 have to agree, a line that slips to another level is always caught.
 
 ## Fields
-Case doesn't matter in a reply, a meal or any of the words below.
+Case doesn't matter in a reply, a meal or any of the words below, and nor does whether an
+apostrophe is straight or curly. The one exception is that `I` goes with `i`, and not with the
+Turkish `ı`.
 
 - **ADDRESS** has any number of lines, and blank ones are dropped, as are those with only invisible
   characters. Write a bare `@` if you don't have the address yet.
@@ -63,8 +65,8 @@ change it.
 - A guest or a named plus-one is attending if their reply is `yes`.
 - An unnamed plus-one is attending if their reply is `yes` and so is their own guest's.
 
-Each person who's attending is counted once. Meals are shown in lower case and sorted, followed by
-`undecided` and the total.
+Each person who's attending is counted once. Meals are shown in lower case, with `ss` for `ß`, and
+sorted. They're followed by `undecided` and the total.
 
 ## Warnings
 These are pointed out on standard error. They don't stop the run or change the totals.

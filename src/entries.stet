@@ -115,14 +115,23 @@ fn fields_of(line: Line) -> List<Text> {
 
 fn tidy(field: Str) -> Text { unicode.words(field).join(" ") }
 
-// Spellings that differ only in case, spacing or invisible characters have the same key.
+// Spellings that differ only in case, spacing, style of apostrophe or invisible characters have the
+// same key.
 pub fn key(written: Str) -> Text {
   var visible = ""
   for char in written.chars {
-    if not unicode.is_default_ignorable(char) { visible.push_char(char) }
+    if unicode.is_default_ignorable(char) { continue }
+    visible.push_char(if char is '‘' | '’' { '\'' } else { char })
   }
 
-  unicode.nfc(unicode.lower(tidy(visible)))
+  unicode.nfc(without_case(tidy(visible)))
+}
+
+// Lower case alone would keep ß apart from SS. Folding alone would misspell a meal, since it leaves
+// a second dot on the i from İ, and ends a Greek word with σ where `lower` writes ς.
+fn without_case(text: Str) -> Text {
+  folded = unicode.fold_full(unicode.nfd(text))
+  unicode.lower(folded.replace("i\u{307}", "i").replace("σ", "Σ"))
 }
 
 // A field's key with its punctuation taken as spaces, so that "(T.B.D.)" is "t b d". Closing the
