@@ -41,7 +41,8 @@ These hold for every file, and join up from the bytes that were read to the repo
 **Reading the list**
 - A list is accepted exactly when it follows FORMAT.md's rules for lines, indentation and fields.
 - Nobody is lost, repeated or moved. Every line that isn't blank or a comment becomes one household
-  or person, under the nearest household or guest above it.
+  or person, under the nearest household or guest above it. So if you comment out a guest, comment
+  out their plus-ones too, or they'll join the guest above.
 - Addresses, names, replies and meals come from their own fields. Only `yes` accepts, and only
   FORMAT.md's placeholders make a plus-one unnamed or a meal undecided.
 - Unclear indentation stops the run, and the message has the number of the first line that's
@@ -55,7 +56,8 @@ These hold for every file, and join up from the bytes that were read to the repo
 
 **Meals**
 - An unnamed plus-one is counted exactly when they're marked as coming and their own guest has
-  accepted. Guests and named plus-ones are counted exactly when they've accepted.
+  accepted. Guests and named plus-ones are counted exactly when they've accepted. A description
+  that isn't one of FORMAT.md's placeholders, such as "her boyfriend", is taken as a name.
 - Each of those people is counted once, under their meal or as undecided, and the meals add up to
   the total.
 - The table has one row with the right count for each meal that they chose, in sorted order, then

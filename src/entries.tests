@@ -139,8 +139,8 @@ test "a count is never taken for part of one person's name" (count: u16, marks: 
   }
 }
 
-// The claims take `tidy`, `key`, `is_blank` and `has_letter` as given, so these tests pin them
-// down.
+// The claims take the helpers that clean up a field as given. The tests above pin down `wording`
+// and `begins_with_number`, and these do the rest.
 table Piece   | written: Str | in_key: Str | is_space: Bool {
   small       | "a"          | "a"         | false
   capital     | "B"          | "b"         | false
