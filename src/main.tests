@@ -104,3 +104,57 @@ test "a number ahead of a name stops the run" with scenarios {
       }
   })
 }
+
+fn left_behind(person_line: Int, comment_line: Int, between: Str) -> CommandResult {
+  CommandResult {
+    exit_code: 1,
+    stderr: "guestlist: line {person_line}: unclear indentation: "
+      + "the comment on line {comment_line} is between {between}, "
+      + "so comment this line out as well, or move the comment\n",
+  }
+}
+
+test "commenting out a guest, but not their plus-one, stops the run" with scenarios {
+  list = "@ 12 Elm Street\n  Ann Lee | yes | fish\n  # Bob Lee | no\n    + ? | yes | beef\n"
+  with_tool(() => {
+    expect run_command("-", input: list) == left_behind(4, 3, "this plus-one and their guest")
+  })
+}
+
+test "commenting out a household, but not all of its guests, stops the run" with scenarios {
+  list = """
+    @ 12 Elm Street
+      Ann Lee | yes | fish
+
+    ## @ 9 Oak Road
+    #  Cy Park | no
+      Di Park | yes | beef
+    """
+  with_tool(() => {
+    expect run_command("-", input: list) == left_behind(6, 4, "this guest and their household")
+  })
+}
+
+test "comments that leave nobody behind are ignored" with scenarios {
+  list = """
+    # Ann's side
+    @ 12 Elm Street
+      # her sister
+      Ann Lee | yes | fish
+    #    + Tom Fox | no
+        + ? | yes | beef
+    #  Bob Lee | no
+    #    + ? | yes | beef
+      Cy Lee | yes | fish
+    # @ 9 Oak Road
+    #   Di Park | yes
+    @ 3 Ash Lane
+      Ed Ruiz | yes
+    """
+  with_tool(() => {
+    expect run_command("-", input: list) == CommandResult {
+      stdout: "ENVELOPES\n\nAnn Lee and Guest\nCy Lee\n12 Elm Street\n\nEd Ruiz\n3 Ash Lane\n\n"
+        + "MEALS\n\nbeef       1\nfish       2\nundecided  1\nTotal      4\n",
+    }
+  })
+}
