@@ -36,3 +36,39 @@ test "indentation is reported ahead of a mistake in a field" {
     problem: :guest_at_margin,
   }
 }
+
+// For each person's line, their household's address and the line of the guest whose party it is.
+fn places(households: [Household]) -> Map<Int, (List<Text>, Int)> {
+  var by_line = Map<Int, (List<Text>, Int)>()
+  for household in households {
+    for party in household.parties {
+      place = (household.address, party.guest.line_number)
+      by_line[party.guest.line_number] = place
+      for plus_one in party.plus_ones { by_line[plus_one.line_number] = place }
+    }
+  }
+
+  by_line
+}
+
+// The list has each kind of line after each kind that it can follow.
+test "whichever lines are commented out, everyone else stays where they were or the run stops" {
+  list: List<Text> = [
+    "@ Elm St", "  Ann", "  Bob", "    + ?", "    + Cy", "  Di", "@ Oak St", "  Ed", "    +1",
+    "@ Ash St", "  Flo",
+  ]
+
+  before = places(parse(list.join("\n")))
+  sign = each("#", "# ", "  ##", "\t# #\u{a0}#\u{200b}")
+  for chosen in 0..(1 << list.size) {
+    var edited = List<Text>(), remaining = copy before
+    for at, line in list {
+      is_chosen = ((chosen >> at) & 1) == 1
+      edited.push(if is_chosen { "{sign}{line}" } else { line })
+      if is_chosen { remaining.swap_remove(at + 1) }
+    }
+
+    after = parse(edited.join("\n")) catch _ { continue }
+    expect places(after) == remaining
+  }
+}
