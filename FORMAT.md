@@ -29,9 +29,15 @@ marks that change the direction of text. Lines may end with LF or CR LF.
 3. A plus-one is indented further, beneath a guest of the same household. Every plus-one in the file
    is indented like the first. A guest may have several.
 4. Any width will do, but a file is indented with only spaces or only tabs.
+5. No comment lies between a plus-one and their guest, unless its text begins with `+`.
+6. No comment whose text begins with `@` lies between a guest and their household.
+
+A comment's text is what follows its leading `#` signs and blanks, in any mix. Apart from rules 5
+and 6, comments are ignored.
 
 Anything else is unclear, and stops the run. Because a line's first character and its indentation
-have to agree, a line that slips to another level is always caught.
+have to agree, a line that slips to another level is always caught. So is a person who's left behind
+when their guest or household is commented out: comment their line out as well, or move the comment.
 
 ## Fields
 Case doesn't matter in a reply, a meal or any of the words below, and nor does whether an

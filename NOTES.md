@@ -7,11 +7,6 @@
 - **Which words stand for an unnamed plus-one?** Only those that FORMAT.md lists. Any other, such
   as "date", "TBC", "Guest 2" or "her boyfriend", is taken as a name. It's printed on the envelope,
   and if the guest hasn't accepted, it gets that warning and is still counted.
-- **Should commenting out a guest or a household stop the run, if the lines beneath it are left?**
-  A comment is ignored like a deleted line, so those lines join the guest or household above, with
-  no warning. If Bob has declined and his line is commented out, his unnamed plus-one becomes Ann's,
-  and gets a meal if she has accepted. The alternative is to refuse or warn about a line that
-  follows such a comment, which would also catch some ordinary comments.
 - **Should a guest's line be questioned if it doesn't look like one person?** "The Lees" and "two
   kids" each count as one, with no warning. An address that runs on to an indented second line,
   such as "Salem, OR 97301", becomes a guest on the envelope. The alternative is to warn by guessing
@@ -30,3 +25,9 @@
 4. Unclear indentation is never guessed at. The run stops with the line's number, and prints no
    envelopes and no totals.
 5. Each household gets one envelope, with its own address and everyone who's invited there.
+6. Commenting out lines never moves a remaining person to another household or another guest. Either
+   they stay where they were, or the run stops.
+
+## Other rules
+- If several comments leave a person unclear, the message names the nearest. If their line is also
+  wrongly indented, or has no guest or household above it, the message says that instead.

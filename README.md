@@ -31,6 +31,10 @@ gives this, with no beef, because Cara has declined:
     undecided  1
     Total      2
 
+If you comment out a guest or a household, comment out the people beneath them too. Anyone who's
+left behind counts as unclear indentation, and so does a plus-one with an ordinary comment between
+them and their guest.
+
 Unclear indentation or any other mistake in the list is reported with its line number, and stops the
 run with exit code 1. A wrong argument or an unreadable file exits with 2, and output that can't be
 written with 3. Warnings, such as for a name that's listed twice, go to standard error.
@@ -41,8 +45,7 @@ These hold for every file, and join up from the bytes that were read to the repo
 **Reading the list**
 - A list is accepted exactly when it follows FORMAT.md's rules for lines, indentation and fields.
 - Nobody is lost, repeated or moved. Every line that isn't blank or a comment becomes one household
-  or person, under the nearest household or guest above it. So if you comment out a guest, comment
-  out their plus-ones too, or they'll join the guest above.
+  or person, under the nearest household or guest above it.
 - Addresses, names, replies and meals come from their own fields. Only `yes` accepts, and only
   FORMAT.md's placeholders make a plus-one unnamed or a meal undecided.
 - Unclear indentation stops the run, and the message has the number of the first line that's

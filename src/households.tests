@@ -11,7 +11,7 @@ test "people belong to the nearest household and guest above them" {
       Bob
         + ?
 
-        # A gap doesn't end a household.
+        # + A gap doesn't end a household.
         + Cy
     @ Oak St
       Di

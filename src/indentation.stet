@@ -9,7 +9,7 @@ spec fn is_clear(line: Line, above: [Line]) -> Bool {
     if other.kind == line.kind { other.indent == line.indent }
   }
 
-  match line.kind {
+  line.cut_off_by is none and match line.kind {
     :household => line.indent == :margin
     :guest => is_indented and lines_up and above.size > 0
     :plus_one => is_indented
@@ -80,6 +80,8 @@ pub fn check(lines: [Line]) fails Mistake {
         line_up(line, edit first_plus_one)
       }
     }
+
+    if line.cut_off_by is some(comment) { fail line.mistake(:cut_off(line.kind, comment)) }
   }
 }
 

@@ -50,3 +50,29 @@ test "everyone needs a line to belong to" {
 test "the first unclear line is the one reported" {
   expect verdict("@ a\n  Ann\n   Bo\nCy").starts_with("line 3: ")
 }
+
+test "only a comment that begins with + may lie between a plus-one and their guest" {
+  signs = each("#", "    # ", "## #\t", "#\u{a0}#\u{200b}")
+  expect verdict("@ a\n  Ann\n{signs}+ Bo\n    + ?") == "clear"
+  text = each("", "Bob | no", "@ b", "ask about her +1")
+  expect verdict("@ a\n  Ann\n    + ?\n{signs}{text}\n\n# + Cy\n    + Di")
+    .starts_with("line 7: unclear indentation: the comment on line 4 ")
+}
+
+test "any comment may lie between a guest and their household, unless it begins with @" {
+  signs = each("#", "    # ", "## #\t", "#\u{a0}#\u{200b}")
+  expect verdict("@ a\n{signs}{each("", "Bob", "+ ?", "bob@home")}\n  Ann") == "clear"
+  expect verdict("@ a\n  Ann\n{signs}@ b\n\n# Bob\n  Cy")
+    .starts_with("line 6: unclear indentation: the comment on line 3 ")
+}
+
+test "the nearest of several comments is the one named" {
+  expect verdict("@ a\n  Ann\n# Bob\n# Cy\n    + ?").contains("the comment on line 4 ")
+  expect verdict("@ a\n  Ann\n# @ b\n# @ c\n  Di").contains("the comment on line 4 ")
+}
+
+test "someone who's left behind by a comment takes their turn among the unclear lines" {
+  expect verdict("@ a\n  Ann\n# Bob\n    + ?\n   Cy").starts_with("line 4: ")
+  expect verdict("@ a\n  Ann\n   Cy\n# Bob\n    + ?").starts_with("line 3: ")
+  expect verdict("@ a\n  Ann\n# @ b\n   Cy").contains("this guest has 3 spaces")
+}

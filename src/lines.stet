@@ -12,8 +12,9 @@ pub table Kind | noun: Str {
 // `mixed` is anything but all spaces or all tabs. How wide it looks depends on the editor.
 pub type Indent = margin | spaces(Size) | tabs(Size) | mixed
 
-// `text` is what follows the indentation and the `@` or `+`.
-pub data Line { number: Int, indent: Indent, kind: Kind, text: Text }
+// `text` is what follows the indentation and the `@` or `+`. `cut_off_by` is the number of the
+// nearest comment that may be this person's own guest or household, commented out.
+pub data Line { number: Int, indent: Indent, kind: Kind, text: Text, cut_off_by: Int? = none }
 
 pub fn Line.mistake(self, take problem: Problem) -> Mistake {
   Mistake { line_number: @number, problem }
@@ -39,9 +40,43 @@ spec fn leaves_no_mark(code: Int) -> Bool {
     and (char.is_space() or unicode.is_default_ignorable(char))
 }
 
+spec fn is_comment(written: [u8]) -> Bool { visible_part(written).starts_with("#") }
+
 spec fn is_blank_or_comment(written: [u8]) -> Bool {
-  visible = visible_part(written)
-  visible.size == 0 or visible[0] == '#'
+  visible_part(written).size == 0 or is_comment(written)
+}
+
+// What follows a line's leading `#` signs and blanks.
+spec fn text_of(written: [u8]) -> [u8] {
+  decreases written.size
+
+  if is_comment(written) { text_of(visible_part(written)[1..]) } else { visible_part(written) }
+}
+
+// This is none for a blank line or a comment.
+spec fn kind_of(written: [u8]) -> Kind? {
+  if is_blank_or_comment(written) { return none }
+  if visible_part(written).starts_with("@") { return :household }
+  if visible_part(written).starts_with("+") { :plus_one } else { :guest }
+}
+
+// FORMAT.md's rule for comments. It looks up from a person's line as far as their household or
+// guest, for the number of a comment that mustn't lie between them.
+spec fn comment_cutting_off(kind: Kind, above: [Str]) -> Int? {
+  last = above.last() else return none
+  match kind {
+    :household => return none
+    :guest => {
+      if kind_of(last) == :household { return none }
+      if is_comment(last) and text_of(last).starts_with("@") { return above.size }
+    }
+    :plus_one => {
+      if kind_of(last) == :guest { return none }
+      if is_comment(last) and not text_of(last).starts_with("+") { return above.size }
+    }
+  }
+
+  comment_cutting_off(kind, above[..above.size - 1])
 }
 
 // Whether `line` has the indentation, the kind and all the rest of the text that was written.
@@ -87,8 +122,18 @@ pub fn split(file: [u8]) -> List<Line> {
       and every line in result { is_read_from(line, text.lines()[line.number - 1]) }
   }
 
+  claim if succeeds and file.utf8() is some(text) {
+    every line in result {
+      line.cut_off_by == comment_cutting_off(line.kind, text.lines()[..line.number - 1])
+    }
+  }
+
   all_written = decode(file).lines()
   var lines = List<Line>()
+
+  // The latest comment that may be a household, and the latest that may be a guest, unless a real
+  // one has come since.
+  var hidden_household: Int? = none, hidden_guest: Int? = none
   for index, written in all_written {
     invariant every earlier in all_written[..index] { not has_control_character(earlier) }
     invariant lines.map(line => line.number) == numbers_to_read(all_written[..index])
@@ -96,12 +141,33 @@ pub fn split(file: [u8]) -> List<Line> {
       1 <= line.number <= index and is_read_from(line, all_written[line.number - 1])
     }
 
+    invariant hidden_household == comment_cutting_off(:guest, all_written[..index])
+    invariant hidden_guest == comment_cutting_off(:plus_one, all_written[..index])
+    invariant every line in lines {
+      line.cut_off_by == comment_cutting_off(line.kind, all_written[..line.number - 1])
+    }
+
     number = index + 1
     refuse_control_characters(written, number)
     (blanks, content) = split_blanks(written)
-    if content.is_empty() or content.starts_with("#") { continue }
+    if content.is_empty() { continue }
+    if content.starts_with("#") {
+      comment = comment_text(written)
+      if comment.starts_with("@") { hidden_household = number }
+      if not comment.starts_with("+") { hidden_guest = number }
+      continue
+    }
+
     (kind, text) = split_marker(content)
-    lines.push(Line { number, indent: measure(blanks), kind, text })
+    cut_off_by: Int? = match kind {
+      :household => none
+      :guest => hidden_household
+      :plus_one => hidden_guest
+    }
+
+    lines.push(Line { number, indent: measure(blanks), kind, text, cut_off_by })
+    if kind == :household { hidden_household = none }
+    if kind == :guest { hidden_guest = none }
   }
 
   lines
@@ -138,6 +204,18 @@ fn split_blanks(written: Str) -> (Str, Str) {
 }
 
 pub fn is_invisible(char: Char) -> Bool { char.is_space() or unicode.is_default_ignorable(char) }
+
+fn comment_text(written: Str) -> Str {
+  claim result == text_of(written)
+
+  var rest = written
+  loop {
+    invariant text_of(rest) == text_of(written)
+
+    visible = split_blanks(rest).1
+    rest = visible.strip_prefix("#") else return visible
+  }
+}
 
 fn split_marker(content: Str) -> (Kind, Str) {
   if content.strip_prefix("@") is some(address) { return (:household, address) }

@@ -63,7 +63,7 @@ test "a mistake at any stage stops the run, with its line" with scenarios {
 
   // The repeated name would get a warning if the run went on.
   with_tool(() => {
-    expect run_command("-", input: "@ Elm St\n  Ann\n  Ann\n# Later\n{line}\n")
+    expect run_command("-", input: "@ Elm St\n  Ann\n# Later\n  Ann\n{line}\n")
       == CommandResult { exit_code: 1, stderr: "guestlist: line 5: {problem}\n" }
   })
 }

@@ -1,5 +1,5 @@
 // The mistakes in a guest list that stop a run, and how each is explained.
-import ./lines { Indent, Line }
+import ./lines { Indent, Kind, Line }
 
 pub data Mistake { line_number: Int, problem: Problem }
 
@@ -13,6 +13,7 @@ pub type Problem =
   | plus_one_without_guest
   | plus_one_not_deeper(own: Indent, guests: Indent)
   | out_of_line(own: Indent, first_of_kind: Line)
+  | cut_off(own: Kind, comment_line: Int)
   | empty_household
   | unnamed_guest
   | not_a_name(Text)
@@ -45,6 +46,11 @@ fn explain(problem: Problem) -> Text {
     :out_of_line(own, first) => unclear(
       "this {first.kind.noun} has {describe(own)}, "
         + "but the one on line {first.number} has {describe(first.indent)}"
+    )
+    :cut_off(own, comment_line) => unclear(
+      "the comment on line {comment_line} is between this {own.noun} "
+        + "and their {if own == :guest { "household" } else { "guest" }}, "
+        + "so comment this line out as well, or move the comment"
     )
     :empty_household =>
       "this household has no guests. Its whole address goes on one line, split by |"

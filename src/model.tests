@@ -39,13 +39,15 @@ table Placeholder | written: Str {
 }
 
 // What's written above a line. The comments would change the report if they were read.
-table Filler | written: Str? {
-  nothing    | none
-  empty      | ""
-  blanks     | " \t\u{a0}"
-  household  | "# @ 9 Old Road"
-  guest      | "   # Zed | yes | beef"
-  plus_one   | "\t #+ ? | yes | beef"
+table Filler | written: Str?           | comment_text: Str? {
+  nothing    | none                    | none
+  empty      | ""                      | none
+  blanks     | " \t\u{a0}"             | none
+  bare       | "#"                     | ""
+  household  | "# @ 9 Old Road"        | "@ 9 Old Road"
+  twice      | "## #\t@"               | "@"
+  guest      | "   # Zed | yes | beef" | "Zed | yes | beef"
+  plus_one   | "\t #+ ? | yes | beef"  | "+ ? | yes | beef"
 }
 
 table Style  | guest: Str | plus_one: Str {
@@ -110,6 +112,27 @@ fn write_list(steps: [Step], style: Style) -> List<Text> {
 }
 
 fn Editor.save(self, lines: [Text]) -> Text { "{@start}{lines.join(@between)}{@end}" }
+
+// The positions of the first person whom a comment leaves unclear, and of the nearest such comment.
+fn first_left_behind(lines: [Text]) -> (Int, Int)? {
+  for at, line in lines {
+    if Filler.all.any(filler => filler.written == line) or line.starts_with("@") { continue }
+    is_plus_one = line.trim_start().starts_with("+")
+    for above in reverse 0..at {
+      if Filler.all.first_where(filler => filler.written == lines[above]) is some(filler) {
+        text = filler.comment_text else continue
+        if is_plus_one and not text.starts_with("+") { return (at, above) }
+        if not is_plus_one and text.starts_with("@") { return (at, above) }
+      } else if lines[above].starts_with("@") {
+        break
+      } else if is_plus_one and not lines[above].trim_start().starts_with("+") {
+        break
+      }
+    }
+  }
+
+  none
+}
 
 fn dishes_served(steps: [Step]) -> List<Text> {
   var dishes = List<Text>(), has_guest_accepted = false
@@ -198,6 +221,11 @@ fn model_totals(steps: [Step]) -> Text {
   totals + "Total      {served.size}\n"
 }
 
+fn refusal(list: Str) -> Text {
+  _ = parse(list) catch mistake { return mistake.message() }
+  "accepted"
+}
+
 test "the whole report matches the model" (
   home: Home,
   first: Choice,
@@ -206,7 +234,16 @@ test "the whole report matches the model" (
   editor: Editor,
 ) {
   steps = steps_of(home, first, rest)
-  expect render(parse(editor.save(write_list(steps, style))))
+  var lines = write_list(steps, style)
+
+  // Each comment that leaves someone unclear stops the run, until it's taken out.
+  while first_left_behind(lines) is some((person, comment)) {
+    expect refusal(editor.save(lines))
+      .starts_with("line {person + 1}: unclear indentation: the comment on line {comment + 1} ")
+    lines.remove(comment)
+  }
+
+  expect render(parse(editor.save(lines)))
     == "ENVELOPES\n\n{model_envelopes(steps)}MEALS\n\n{model_totals(steps)}"
 }
 
@@ -221,6 +258,7 @@ test "a line that slips to another level is always caught" (
   // The first three entries set the indentation, so the slip is reported at its own line.
   steps = steps_of(home, first, [Step.unnamed(:asked, first), Step.guest(first)] + rest)
   var lines = write_list(steps, style)
+  while first_left_behind(lines) is some((_, comment)) { lines.remove(comment) }
   var entries = List<Int>()
   for at, line in lines {
     if not Filler.all.any(filler => filler.written == line) { entries.push(at) }
