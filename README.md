@@ -43,9 +43,12 @@ written with 3. Warnings, such as for a name that's listed twice, go to standard
 These hold for every file, and join up from the bytes that were read to the report that's printed.
 
 **Reading the list**
-- A list is accepted exactly when it follows FORMAT.md's rules for lines, indentation and fields.
+- A list is accepted exactly when it follows FORMAT.md's rules for lines, indentation, comments and
+  fields.
 - Nobody is lost, repeated or moved. Every line that isn't blank or a comment becomes one household
   or person, under the nearest household or guest above it.
+- Whichever lines you comment out, either the list is refused, or each guest who remains has the
+  same household above them as before, and each plus-one the same guest.
 - Addresses, names, replies and meals come from their own fields. Only `yes` accepts, and only
   FORMAT.md's placeholders make a plus-one unnamed or a meal undecided.
 - Unclear indentation stops the run, and the message has the number of the first line that's

@@ -36,6 +36,19 @@ pub fn parse(file: [u8]) -> List<Household> {
   nest(list.map(line => entries.read(line)))
 }
 
+// Whichever lines are commented out, the list is refused or nobody who remains has moved.
+pub proof fn commenting_out_moves_nobody(edited: Str, original: Str) {
+  require lines.is_commented_out(edited.lines(), original.lines())
+  claim if parse(edited) succeeds {
+    every line in lines.split(edited) {
+      lines.owner(line.kind, edited.lines()[..line.number - 1])
+        == lines.owner(line.kind, original.lines()[..line.number - 1])
+    }
+  }
+
+  lines.keeps_owners(edited.lines(), original.lines(), edited.lines().size)
+}
+
 spec fn has_no_empty_household(list: [Line]) -> Bool {
   every at, line in list {
     if line.kind == :household { at + 1 < list.size and list[at + 1].kind == :guest }

@@ -124,7 +124,8 @@ pub fn split(file: [u8]) -> List<Line> {
 
   claim if succeeds and file.utf8() is some(text) {
     every line in result {
-      line.cut_off_by == comment_cutting_off(line.kind, text.lines()[..line.number - 1])
+      1 <= line.number <= text.lines().size
+        and line.cut_off_by == comment_cutting_off(line.kind, text.lines()[..line.number - 1])
     }
   }
 
@@ -228,4 +229,34 @@ fn measure(blanks: Str) -> Indent {
   if blanks.bytes.all(byte => byte == ' ') { return :spaces(blanks.size) }
   if blanks.bytes.all(byte => byte == '\t') { return :tabs(blanks.size) }
   :mixed
+}
+
+// Whether `edited` is `original` with any of its lines turned into comments.
+pub spec fn is_commented_out(edited: [Str], original: [Str]) -> Bool {
+  edited.size == original.size and every at, line in edited {
+    line == original[at] or (is_comment(line) and text_of(line) == text_of(original[at]))
+  }
+}
+
+// The number of the line that a person belongs to: a guest's household, or a plus-one's guest.
+pub spec fn owner(kind: Kind, above: [Str]) -> Int? {
+  last = above.last() else return none
+  if kind == :guest and kind_of(last) == :household { return above.size }
+  if kind == :plus_one and kind_of(last) == :guest { return above.size }
+  owner(kind, above[..above.size - 1])
+}
+
+// As far down as line `count`, anyone whom no comment cuts off has the owner that they had.
+pub proof fn keeps_owners(edited: [Str], original: [Str], count: Int) {
+  require is_commented_out(edited, original), 0 <= count <= edited.size
+  decreases count
+  claim every at in 0..=count {
+    every kind: Kind {
+      if comment_cutting_off(kind, edited[..at]) is none {
+        owner(kind, edited[..at]) == owner(kind, original[..at])
+      }
+    }
+  }
+
+  if count > 0 { keeps_owners(edited, original, count - 1) }
 }
