@@ -158,3 +158,35 @@ test "comments that leave nobody behind are ignored" with scenarios {
     }
   })
 }
+
+test "everyday stand-ins get no meal when their guest has declined" with scenarios {
+  list = """
+    @ 12 Elm Street
+      Ann Lee | no
+        + TBC | yes | beef
+        + Unnamed | yes | beef
+        + N/A | yes | beef
+        + (date) | yes | beef
+        + Partner? | yes | beef
+        + Guest 2 | yes | beef
+      Bob Lee | yes | T.B.C.
+        + t.b.c. | yes | fish
+        + Kate Date | yes | n/a
+    """
+  with_tool(() => {
+    expect run_command("-", input: list) == CommandResult {
+      stdout: "ENVELOPES\n\nAnn Lee and 6 Guests\nBob Lee, Kate Date and Guest\n12 Elm Street\n\n"
+        + "MEALS\n\nfish       1\nn/a        1\nundecided  1\nTotal      3\n",
+    }
+  })
+}
+
+test "a guest can't be named by a stand-in" with scenarios {
+  with_tool(() => {
+    expect run_command("-", input: "@ 12 Elm Street\n  Ann Lee | yes\n  Partner | yes\n")
+      == CommandResult {
+        exit_code: 1,
+        stderr: "guestlist: line 3: a guest needs a name. For a plus-one, write + on a line beneath their guest\n",
+      }
+  })
+}
