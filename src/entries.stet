@@ -27,12 +27,19 @@ const unknown_meals: List<Text> = ["", "undecided", "unknown", "tba", "t b a", "
 spec fn is_unnamed(words: [u8]) -> Bool {
   is_not_known_yet(words)
     or words is "1" | "one" | "plus one" | "plusone" | "plus 1" | "plus1" | "guest"
+    or words is "unnamed" | "n a" | "date" | "partner"
+    or (words.starts_with("guest ") and is_number(words[6..]))
+    or (words.starts_with("guest") and is_number(words[5..]))
+}
+
+spec fn is_number(word: [u8]) -> Bool {
+  word.size > 0 and every byte in word { '0' <= byte <= '9' }
 }
 
 spec fn is_undecided(words: [u8]) -> Bool { is_not_known_yet(words) or words is "undecided" }
 
 spec fn is_not_known_yet(words: [u8]) -> Bool {
-  words is "" | "unknown" | "tba" | "t b a" | "tbd" | "t b d"
+  words is "" | "unknown" | "tba" | "t b a" | "tbc" | "t b c" | "tbd" | "t b d"
 }
 
 spec fn is_valid_name(name: Str) -> Bool {

@@ -113,6 +113,56 @@ test "punctuation never decides whether a meal is chosen" (marks: Punctuation) {
   }
 }
 
+test "a stand-in is never a name, and only tbc is an undecided meal" (
+  number: u64,
+  marks: Punctuation,
+) {
+  for phrase in ["TBC", "t b c"] {
+    expect rsvp_of("Ann | yes | {marks.apply(phrase)}").meal is none
+  }
+
+  only_names: List<Text> = [
+    "Unnamed",
+    "N A",
+    "n/a",
+    "DATE",
+    "partner",
+    "Guest {number}",
+    "guest{number}",
+    "GUEST 0{number}{number}",
+  ]
+
+  for phrase in only_names + ["TBC", "t b c"] {
+    expect plus_one_name("+ {marks.apply(phrase)} | yes") is none
+    expect refusal("{marks.apply(phrase)} | yes").starts_with("line 1: a guest needs a name")
+  }
+
+  for phrase in only_names {
+    expect rsvp_of("Ann | yes | {marks.apply(phrase)}").meal == key(marks.apply(phrase))
+  }
+}
+
+test "a name that's more than a stand-in stays a name" (number: u64, marks: Punctuation) {
+  names: List<Text> = [
+    "Kate Date",
+    "her partner",
+    "her boyfriend",
+    "Na",
+    "T Bc",
+    "Guest two",
+    "Guest {number} 2",
+    "Guest {number}b",
+    "Guests {number}",
+    "Jo Guest {number}",
+    "Partner {number}",
+    "Guest ２",
+  ]
+
+  for name in names {
+    expect plus_one_name("+ {marks.apply(name)} | yes") == tidy(marks.apply(name))
+  }
+}
+
 test "a line that could be miscounted is refused" {
   expect refusal("+2 | yes")
     == "line 1: \"2\" isn't a name. Give each person a line, with ? for an unnamed plus-one"

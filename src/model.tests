@@ -21,6 +21,7 @@ table Dish     | written: Str  | shown: Str {
   undecided    | "Undecided"   | "undecided"
   unknown      | "unknown"     | "undecided"
   tba          | "TBA"         | "undecided"
+  tbc          | "T.B.C."      | "undecided"
   tbd          | "tbd"         | "undecided"
 }
 
@@ -34,7 +35,13 @@ table Placeholder | written: Str {
   guest           | " Guest"
   unknown         | " unknown"
   tba             | " TBA"
+  tbc             | " TBC"
   tbd             | " tbd"
+  unnamed         | " unnamed"
+  not_applicable  | " N/A"
+  date            | " (date)"
+  partner         | " Partner?"
+  numbered        | " Guest 2"
   invisible       | " \u{200b}"
 }
 
