@@ -49,14 +49,16 @@ Turkish `ı`.
 - **NAME** is one person, as they should appear on the envelope. It can't have a `+`. Unless it's
   blank, `?` or `1`, it needs a letter, and its first word can't be a number, as in `+2 kids` or
   `+1 Tom`. A plus-one is *unnamed* if it's blank or is `?`, `1`, `one`, `plus one`, `plusone`,
-  `plus 1`, `plus1`, `guest`, `unknown`, `tba` or `tbd`. So `+`, `+1` and `+ Guest` mean the same.
-  A guest has to be named.
+  `plus 1`, `plus1`, `guest`, `date`, `partner`, `unnamed`, `unknown`, `n/a`, `tba`, `tbc` or `tbd`,
+  or is `guest` followed by one number in the digits 0 to 9. So `+`, `+1`, `+ Guest` and `+ Guest 2`
+  mean the same, and each is one person. A guest has to be named.
 - **REPLY** is `yes` or `no`. If there's none yet, leave it out, leave it blank or write `?`.
 - **MEAL** is any text. It's *undecided* if it's left out, is blank, is only punctuation such as `?`
-  or `-`, or is `undecided`, `unknown`, `tba` or `tbd`.
+  or `-`, or is `undecided`, `unknown`, `tba`, `tbc` or `tbd`.
 
-In those words for an unnamed plus-one or an undecided meal, punctuation is taken as a space, and
-`tba` and `tbd` may be spaced out. So `(Guest)`, `plus-one` and `T.B.D.` are among them.
+Those words for an unnamed plus-one or an undecided meal match only a whole field. Punctuation in
+them is taken as a space, and `tba`, `tbc` and `tbd` may be spaced out. So `(Guest)`, `plus-one`,
+`N.A.` and `T.B.D.` are among them, and `Kate Date` and `Na` are names.
 
 ## Envelopes
 Each household gets one, in the list's order, with its names and then its address. Replies don't

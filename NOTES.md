@@ -4,9 +4,9 @@
 - **Does a named plus-one count when their guest hasn't accepted?** The spec puts that condition
   only on unnamed plus-ones, and says that everyone attending is in the totals. So a named plus-one
   counts on their own "yes", with a warning if their guest hasn't accepted.
-- **Which words stand for an unnamed plus-one?** Only those that FORMAT.md lists. Any other, such
-  as "date", "TBC", "Guest 2" or "her boyfriend", is taken as a name. It's printed on the envelope,
-  and if the guest hasn't accepted, it gets that warning and is still counted.
+- **Is "Guest2", with no space, an unnamed plus-one?** The owner asked for `guest` followed by one
+  number, as in "Guest 2". The space is taken to be optional, as it is in "plus1", since a name
+  would get a meal though their guest had declined.
 - **Should a guest's line be questioned if it doesn't look like one person?** "The Lees" and "two
   kids" each count as one, with no warning. An address that runs on to an indented second line,
   such as "Salem, OR 97301", becomes a guest on the envelope. The alternative is to warn by guessing
@@ -17,8 +17,8 @@
   envelope names everyone who's invited, including those who have declined.
 
 ## Rules that must always hold
-1. An unnamed plus-one gets a meal only if they're marked as coming and their own guest has
-   accepted, whatever the rest of the household said.
+1. An unnamed plus-one, however written among FORMAT.md's words, gets a meal only if they're marked
+   as coming and their own guest has accepted, whatever the rest of the household said.
 2. Everyone who's attending is in the totals exactly once, under the meal that they chose, or under
    "undecided" if they chose none. Nobody else is in the totals.
 3. Nobody is lost, or put in the wrong household or with the wrong guest.

@@ -39,6 +39,11 @@ Unclear indentation or any other mistake in the list is reported with its line n
 run with exit code 1. A wrong argument or an unreadable file exits with 2, and output that can't be
 written with 3. Warnings, such as for a name that's listed twice, go to standard error.
 
+## Limits
+- Only the words that FORMAT.md lists, such as `?`, `TBC` and `Guest 2`, make a plus-one unnamed.
+  Anything else, such as "her boyfriend", is a name. It's printed on the envelope, and is counted on
+  its own yes, with a warning if the guest hasn't accepted.
+
 ## What's proved
 These hold for every file, and join up from the bytes that were read to the report that's printed.
 
@@ -62,8 +67,7 @@ These hold for every file, and join up from the bytes that were read to the repo
 
 **Meals**
 - An unnamed plus-one is counted exactly when they're marked as coming and their own guest has
-  accepted. Guests and named plus-ones are counted exactly when they've accepted. A description
-  that isn't one of FORMAT.md's placeholders, such as "her boyfriend", is taken as a name.
+  accepted. Guests and named plus-ones are counted exactly when they've accepted.
 - Each of those people is counted once, under their meal or as undecided, and the meals add up to
   the total.
 - The table has one row with the right count for each meal that they chose, in sorted order, then

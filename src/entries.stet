@@ -17,10 +17,12 @@ pub type Entry = household(address: List<Text>) | guest(Guest) | plus_one(PlusOn
 // `wording` gives.
 const unknown_names: List<Text> = [
   "", "1", "one", "plus one", "plusone", "plus 1", "plus1", "guest", "unknown", "tba", "t b a",
-  "tbd", "t b d",
+  "tbc", "t b c", "tbd", "t b d", "unnamed", "n a", "date", "partner",
 ]
 
-const unknown_meals: List<Text> = ["", "undecided", "unknown", "tba", "t b a", "tbd", "t b d"]
+const unknown_meals: List<Text> = [
+  "", "undecided", "unknown", "tba", "t b a", "tbc", "t b c", "tbd", "t b d",
+]
 
 // FORMAT.md's rules for fields follow. They're kept apart from the code's lists of words, so that
 // one slip can't change both.
@@ -171,7 +173,15 @@ fn read_name(line: Line, name: Str) -> Text? {
     if begins_with_number(name) { fail line.mistake(:number_before_name) }
   }
 
-  if unknown_names.has(wording(name)) { none } else { name }
+  words = wording(name)
+  if unknown_names.has(words) or is_numbered_guest(words) { none } else { name }
+}
+
+// "Guest 2" is one person. As in "plus1", the space can be left out.
+fn is_numbered_guest(words: Str) -> Bool {
+  rest = words.strip_prefix("guest") else return false
+  number = rest.trim_prefix(" ")
+  not number.is_empty() and number.bytes.all(byte => byte.is_digit())
 }
 
 fn read_rsvp(line: Line, fields: [Text]) -> Rsvp {
