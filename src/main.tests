@@ -190,3 +190,14 @@ test "a guest can't be named by a stand-in" with scenarios {
       }
   })
 }
+
+test "a wrapped address gets a warning, and the report stays as it is" with scenarios {
+  with_tool(() => {
+    expect run_command("-", input: "@ 12 Elm Street\n  Salem, OR 97301\n  Ann Lee | yes | fish\n")
+      == CommandResult {
+        stdout: "ENVELOPES\n\nSalem, OR 97301 and Ann Lee\n12 Elm Street\n\n"
+          + "MEALS\n\nfish       1\nundecided  0\nTotal      1\n",
+        stderr: "guestlist: line 2: warning: this name has a digit in it. An address belongs on the @ line\n",
+      }
+  })
+}
