@@ -55,3 +55,37 @@ test "warnings come in the order of their lines, and a repeat names the first of
       "line 11: warning: ANN is also on line 3, and is taken to be a different person",
     ]
 }
+
+table Piece | written: Str | is_digit: Bool {
+  letter    | "x"          | false
+  space     | " "          | false
+  comma     | ","          | false
+  roman     | "III"        | false
+  chinese   | "李"         | false
+  zero      | "0"          | true
+  nine      | "9"          | true
+  wide      | "７"         | true
+  arabic    | "٣"          | true
+}
+
+test "a named person gets the address warning exactly when their name has a digit" (
+  pieces: List<Piece>,
+) {
+  name = "Salem" + pieces.map(piece => "{piece.written}").join("")
+  expected: List<Text> = if pieces.any(piece => piece.is_digit) {
+    ["line 3: warning: this name has a digit in it. An address belongs on the @ line"]
+  } else {
+    []
+  }
+
+  for start in ["  ", "    + "] {
+    for rest in ["", " | no", " | yes | menu 2"] {
+      expect warnings("@ 12 Elm St\n  Ann | yes\n{start}{name}{rest}") == expected
+    }
+  }
+}
+
+test "a title with a digit gets the address warning, and an unnamed plus-one doesn't" {
+  expect warnings("@ a\n  2nd Lt. Lee\n    +1\n    + plus 1\n    + Guest 2\n    + Guest 2")
+    == ["line 2: warning: this name has a digit in it. An address belongs on the @ line"]
+}
