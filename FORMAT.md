@@ -81,5 +81,7 @@ These are pointed out on standard error. They don't stop the run or change the t
 
 - A name is listed twice. Each line is taken to be a different person.
 - A name has `and` or `&` in it. A line is only ever one person.
+- A named person has a digit in their name. It may be part of an address, which belongs on the `@`
+  line.
 - Someone has no reply, but has `yes` in their name or as their meal.
 - A named plus-one is counted, though their guest hasn't accepted.

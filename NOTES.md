@@ -8,8 +8,7 @@
   number, as in "Guest 2". The space is taken to be optional, as it is in "plus1", since a name
   would get a meal though their guest had declined.
 - **Should a guest's line be questioned if it doesn't look like one person?** "The Lees" and "two
-  kids" each count as one, with no warning. An address that runs on to an indented second line,
-  such as "Salem, OR 97301", becomes a guest on the envelope. The alternative is to warn by guessing
+  kids" each count as one, with no warning. The alternative is to warn by guessing
   from the words.
 - **Is a name that's listed twice one person or two?** Two people can share a name, so each line is
   taken to be one person, and the repeat gets a warning.
@@ -31,3 +30,4 @@
 ## Other rules
 - If several comments leave a person unclear, the message names the nearest. If their line is also
   wrongly indented, or has no guest or household above it, the message says that instead.
+- A digit of any script, such as ７, gets a name the warning about an address.

@@ -43,6 +43,8 @@ written with 3. Warnings, such as for a name that's listed twice, go to standard
 - Only the words that FORMAT.md lists, such as `?`, `TBC` and `Guest 2`, make a plus-one unnamed.
   Anything else, such as "her boyfriend", is a name. It's printed on the envelope, and is counted on
   its own yes, with a warning if the guest hasn't accepted.
+- An address that wraps on to an indented line is read as a guest. That gets a warning if the line
+  has a digit, as "Salem, OR 97301" does. A wrapped line with no digit isn't noticed.
 
 ## What's proved
 These hold for every file, and join up from the bytes that were read to the report that's printed.

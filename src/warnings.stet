@@ -1,4 +1,4 @@
-// Points out lines that are valid, but may give the caterer a wrong number.
+// Points out lines that are valid, but may spoil an envelope or give the caterer a wrong number.
 import unicode
 import ./entries { Rsvp }
 import ./households { Household }
@@ -42,6 +42,10 @@ fn Review.check_person(edit self, line_number: Int, name: Text?, rsvp: Rsvp) {
   }
 
   written = name else return
+  if written.chars.any(unicode.is_digit) {
+    @warn(line_number, "this name has a digit in it. An address belongs on the @ line")
+  }
+
   first_line = @first_line_by_name.get_or_insert(name_key, line_number)
   if first_line != line_number {
     @warn(

@@ -12,10 +12,17 @@ awk 'BEGIN {
   }
 }' > guests.txt
 
+# Each name has a digit, so each gets that warning and no other.
 "$PROGRAM" guests.txt > out 2> err
-test ! -s err
+test "$(grep -c 'An address belongs on the @ line$' err)" = 200000
+test "$(wc -l < err)" -eq 200000
 test "$(grep -c ' Elm Street$' out)" = 100000
 printf 'MEALS\n\nfish       100000\nundecided  100000\nTotal      200000\n' > expected
+tail -n 5 out | diff expected -
+
+# With letters in place of the digits, there are none.
+tr 0-9 a-j < guests.txt | "$PROGRAM" - > out 2> err
+test ! -s err
 tail -n 5 out | diff expected -
 
 # One slip on the very last line stops the run, with nothing printed.
