@@ -201,3 +201,12 @@ test "a wrapped address gets a warning, and the report stays as it is" with scen
       }
   })
 }
+
+test "a yes among the meal's words gets a warning, and isn't counted" with scenarios {
+  with_tool(() => {
+    expect run_command("-", input: "@ 12 Elm Street\n  Ann Lee | | yes, fish\n") == CommandResult {
+      stdout: "ENVELOPES\n\nAnn Lee\n12 Elm Street\n\nMEALS\n\nundecided  0\nTotal      0\n",
+      stderr: "guestlist: line 2: warning: this isn't counted, as the yes is misplaced. Write NAME | REPLY | MEAL\n",
+    }
+  })
+}
