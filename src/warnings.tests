@@ -89,3 +89,45 @@ test "a title with a digit gets the address warning, and an unnamed plus-one doe
   expect warnings("@ a\n  2nd Lt. Lee\n    +1\n    + plus 1\n    + Guest 2\n    + Guest 2")
     == ["line 2: warning: this name has a digit in it. An address belongs on the @ line"]
 }
+
+table Word    | written: Str | is_yes: Bool {
+  yes         | "yes"        | true
+  shouted     | "YES"        | true
+  soft_hyphen | "Y\u{ad}es"  | true
+  fish        | "fish"       | false
+  no          | "no"         | false
+  ending      | "eyes"       | false
+  beginning   | "yesterday"  | false
+}
+
+table Gap     | written: Str {
+  space       | " "
+  comma       | ", "
+  slash       | "/"
+  bracket     | " ("
+  long_dash   | "\u{2014}"
+  exclamation | "!"
+}
+
+fn phrase(words: [(Gap, Word)]) -> Text {
+  words.map(((gap, word)) => "{gap.written}{word.written}").join("")
+}
+
+test "someone with no reply gets one warning exactly when yes is a word of their name or meal" (
+  name: List<(Gap, Word)>,
+  meal: List<(Gap, Word)>,
+) {
+  for (start, in_name) in [("  Bo", name), ("    + Bo", name), ("  Bo", []), ("    + ?", [])] {
+    has_yes = (in_name + meal).any(((_, word)) => word.is_yes)
+    for reply in ["", "?", "yes", "no"] {
+      expected: List<Text> = if has_yes and reply is "" | "?" {
+        ["line 3: warning: this isn't counted, as the yes is misplaced. Write NAME | REPLY | MEAL"]
+      } else {
+        []
+      }
+
+      expect warnings("@ a\n  Ann | yes\n{start}{phrase(in_name)} | {reply} |{phrase(meal)}")
+        == expected
+    }
+  }
+}
