@@ -83,5 +83,5 @@ These are pointed out on standard error. They don't stop the run or change the t
 - A name has `and` or `&` in it. A line is only ever one person.
 - A named person has a digit in their name. It may be part of an address, which belongs on the `@`
   line.
-- Someone has no reply, but has `yes` in their name or as their meal.
+- Someone has no reply, but has the word `yes` anywhere in their name or their meal.
 - A named plus-one is counted, though their guest hasn't accepted.

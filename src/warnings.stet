@@ -32,8 +32,8 @@ type Review { first_line_by_name: Map<Text, Int> = Map(), warnings: List<Text> =
 
 fn Review.check_person(edit self, line_number: Int, name: Text?, rsvp: Rsvp) {
   name_key = entries.key(name else "")
-  words = unicode.split_where(name_key, char => not unicode.is_letter(char))
-  if rsvp.reply == :awaited and (words.has("yes") or rsvp.meal == "yes") {
+  words = words_in(name_key)
+  if rsvp.reply == :awaited and (words.has("yes") or words_in(rsvp.meal else "").has("yes")) {
     @warn(line_number, "this isn't counted, as the yes is misplaced. Write NAME | REPLY | MEAL")
   }
 
@@ -53,6 +53,10 @@ fn Review.check_person(edit self, line_number: Int, name: Text?, rsvp: Rsvp) {
       "{written} is also on line {first_line}, and is taken to be a different person",
     )
   }
+}
+
+fn words_in(text: Str) -> List<Str> {
+  unicode.split_where(text, char => not unicode.is_letter(char))
 }
 
 fn Review.warn(edit self, line_number: Int, message: Str) {
