@@ -1,19 +1,9 @@
 # Notes
 
 ## Open questions about the spec
-- **Does a named plus-one count when their guest hasn't accepted?** The spec puts that condition
-  only on unnamed plus-ones, and says that everyone attending is in the totals. So a named plus-one
-  counts on their own "yes", with a warning if their guest hasn't accepted.
 - **Is "Guest2", with no space, an unnamed plus-one?** The owner asked for `guest` followed by one
   number, as in "Guest 2". The space is taken to be optional, as it is in "plus1", since a name
   would get a meal though their guest had declined.
-- **Should a guest's line be questioned if it doesn't look like one person?** "The Lees" and "two
-  kids" each count as one, with no warning. The alternative is to warn by guessing
-  from the words.
-- **Is a name that's listed twice one person or two?** Two people can share a name, so each line is
-  taken to be one person, and the repeat gets a warning.
-- **Do replies change an envelope?** Invitations go out before anyone replies, so they don't. An
-  envelope names everyone who's invited, including those who have declined.
 
 ## Rules that must always hold
 1. An unnamed plus-one, however written among FORMAT.md's words, gets a meal only if they're marked
@@ -28,6 +18,10 @@
    they stay where they were, or the run stops.
 
 ## Other rules
+- A named plus-one counts on their own yes, with a warning if their guest hasn't accepted.
+- A name that's listed twice is two people, with a warning.
+- Replies don't change an envelope.
+- "The Lees" is one person, with no warning.
 - If several comments leave a person unclear, the message names the nearest. If their line is also
   wrongly indented, or has no guest or household above it, the message says that instead.
 - A digit of any script, such as ７, gets a name the warning about an address.

@@ -7,6 +7,8 @@ test "an ordinary list has no warnings" {
     .is_empty()
 }
 
+test "a family's name gets no warning" { expect warnings("@ a\n  The Lees | yes").is_empty() }
+
 test "a name that's listed twice" {
   expect warnings("@ a\n  Ann Lee | yes\n@ b\n  Bob | yes\n    + ann  LEE | yes")
     == ["line 5: warning: ann LEE is also on line 2, and is taken to be a different person"]
