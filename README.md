@@ -43,8 +43,9 @@ written with 3. Warnings, such as for a name that's listed twice, go to standard
 - Only the words that FORMAT.md lists, such as `?`, `TBC` and `Guest 2`, make a plus-one unnamed.
   Anything else, such as "her boyfriend", is a name. It's printed on the envelope, and is counted on
   its own yes, with a warning if the guest hasn't accepted.
-- An address that wraps on to an indented line is read as a guest. That gets a warning if the line
-  has a digit, as "Salem, OR 97301" does. A wrapped line with no digit isn't noticed.
+- An address that wraps on to an indented line is read as a guest. One with a digit, such as
+  "Salem, OR 97301", gets a warning, or stops the run if it begins with a number. A wrapped line
+  with no digit isn't noticed.
 
 ## What's proved
 These hold for every file, and join up from the bytes that were read to the report that's printed.
@@ -91,8 +92,8 @@ The proofs take the first three as given, so a slip there wouldn't fail a proof.
   src/entries.stet.
 - Turning the table's rows into lined-up text, which a library does.
 - Reading the arguments, and opening the file that they name.
-- The wording of messages, that they reach standard error, and the line number of any mistake other
-  than unclear indentation.
+- The wording of messages, including which comment they name, that they reach standard error, and
+  the line number of any mistake other than unclear indentation.
 - Warnings.
 
 The tests also compare the whole report with a plain model on generated lists, and run the built

@@ -122,6 +122,7 @@ pub fn split(file: [u8]) -> List<Line> {
       and every line in result { is_read_from(line, text.lines()[line.number - 1]) }
   }
 
+  // A person is marked as cut off exactly when FORMAT.md's rule for comments says that they are.
   claim if succeeds and file.utf8() is some(text) {
     every line in result {
       1 <= line.number <= text.lines().size
