@@ -1,9 +1,7 @@
 # Notes
 
 ## Open questions about the spec
-- **Is "Guest2", with no space, an unnamed plus-one?** The owner asked for `guest` followed by one
-  number, as in "Guest 2". The space is taken to be optional, as it is in "plus1", since a name
-  would get a meal though their guest had declined.
+None.
 
 ## Rules that must always hold
 1. An unnamed plus-one, however written among FORMAT.md's words, gets a meal only if they're marked
@@ -16,6 +14,13 @@
 5. Each household gets one envelope, with its own address and everyone who's invited there.
 6. Commenting out lines never moves a remaining person to another household or another guest. Either
    they stay where they were, or the run stops.
+7. Everyone who's counted is on the caterer's sheet exactly once, under their own meal and with
+   their own note, and each meal's number is the same as in the ordinary totals. Nobody else is
+   under a meal.
+8. However the missing replies come in, the final total is between today's Total and At most. If
+   they're all yes, it's exactly At most.
+9. A note never changes a count or an envelope.
+10. With a menu, nobody who's counted or awaited has a meal that isn't on it, or else the run stops.
 
 ## Other rules
 - A named plus-one counts on their own yes, with a warning if their guest hasn't accepted.
@@ -25,3 +30,9 @@
 - If several comments leave a person unclear, the message names the nearest. If their line is also
   wrongly indented, or has no guest or household above it, the message says that instead.
 - A digit of any script, such as ７, gets a name the warning about an address.
+- "Guest2", with no space, is an unnamed plus-one.
+- Only a blank note is no note. One that's `-`, `?` or `tbc` is printed as it's written.
+- A second menu, or one below a household, is reported after any unclear indentation, and ahead of
+  an empty household or a mistake in a field. A menu's dishes take their turn among the fields.
+- The message about a meal that isn't on the menu shows the meal and the dishes as the totals do, in
+  lower case.
