@@ -4,7 +4,7 @@ A list is plain text in UTF-8, with one household or person on each line.
 
     # Ann's side
     @ 12 Elm Street | Salem, OR 97301
-      Ann Lee | yes | fish
+      Ann Lee | yes | fish | No nuts
       Bob Lee | no
         + ? | yes | beef
 
@@ -14,9 +14,9 @@ A line's first visible character says what it is.
 | It begins with | It's | Written as |
 |-|-|-|
 | `@` | a household | `@ ADDRESS LINE \| ADDRESS LINE \| …` |
-| `+` | a plus-one of the nearest guest above | `+ NAME \| REPLY \| MEAL` |
+| `+` | a plus-one of the nearest guest above | `+ NAME \| REPLY \| MEAL \| NOTE` |
 | `#` | a comment, at any indentation | `# anything` |
-| anything else | a guest in the nearest household above | `NAME \| REPLY \| MEAL` |
+| anything else | a guest in the nearest household above | `NAME \| REPLY \| MEAL \| NOTE` |
 
 Blank lines are ignored. So are spaces and tabs around a field, and a run of them inside a field is
 one space. A comment needs a line of its own: `#` is ordinary text in an address, and is refused on
@@ -55,6 +55,8 @@ Turkish `ı`.
 - **REPLY** is `yes` or `no`. If there's none yet, leave it out, leave it blank or write `?`.
 - **MEAL** is any text. It's *undecided* if it's left out, is blank, is only punctuation such as `?`
   or `-`, or is `undecided`, `unknown`, `tba`, `tbc` or `tbd`.
+- **NOTE** is any text for the caterer, such as `No nuts`, and keeps its case. There's none if it's
+  left out or blank. It never changes a count or an envelope. A fifth field is refused.
 
 Those words for an unnamed plus-one or an undecided meal match only a whole field. Punctuation in
 them is taken as a space, and `tba`, `tbc` and `tbd` may be spaced out. So `(Guest)`, `plus-one`,
@@ -83,5 +85,5 @@ These are pointed out on standard error. They don't stop the run or change the t
 - A name has `and` or `&` in it. A line is only ever one person.
 - A named person has a digit in their name. It may be part of an address, which belongs on the `@`
   line.
-- Someone has no reply, but has the word `yes` anywhere in their name or their meal.
+- Someone has no reply, but has the word `yes` anywhere in their name, their meal or their note.
 - A named plus-one is counted, though their guest hasn't accepted.

@@ -1,11 +1,11 @@
-// Reads what one line says: an address, or a person's name, reply and meal.
+// Reads what one line says: an address, or a person's name, reply, meal and note.
 import unicode
 import ./lines { Line }
 
 pub type Reply = accepted | declined | awaited
 
 // `meal` is in the form that `key` gives, and is none until a meal is chosen.
-pub data Rsvp { reply: Reply, meal: Text? }
+pub data Rsvp { reply: Reply, meal: Text?, note: Text? = none }
 
 pub data Guest { line_number: Int, name: Text, rsvp: Rsvp }
 pub data PlusOne { line_number: Int, name: Text?, rsvp: Rsvp }
@@ -51,7 +51,7 @@ spec fn is_valid_name(name: Str) -> Bool {
 }
 
 spec fn is_valid_rsvp(fields: [Text]) -> Bool {
-  fields.size <= 2
+  fields.size <= 3
     and key(fields.get(0) else "") is "yes" | "no" | "" | "?"
     and every field in fields { not field.has('#') }
 }
@@ -59,8 +59,10 @@ spec fn is_valid_rsvp(fields: [Text]) -> Bool {
 spec fn is_rsvp_in(rsvp: Rsvp, fields: [Text]) -> Bool {
   reply = key(fields.get(0) else "")
   meal = fields.get(1) else ""
+  note = fields.get(2) else ""
   (rsvp.reply == :accepted) == (reply == "yes")
     and (rsvp.reply == :declined) == (reply == "no")
+    and (if is_blank(note) { rsvp.note is none } else { rsvp.note is some(kept) and kept == note })
     and if is_undecided(wording(meal)) {
       rsvp.meal is none
     } else {
@@ -186,11 +188,16 @@ fn is_numbered_guest(words: Str) -> Bool {
 
 fn read_rsvp(line: Line, fields: [Text]) -> Rsvp {
   if fields.any(field => field.has('#')) { fail line.mistake(:comment_after_person) }
-  if fields.size > 2 { fail line.mistake(:too_many_fields) }
+  if fields.size > 3 { fail line.mistake(:too_many_fields) }
   written_reply = fields.get(0) else ""
   reply = reply_for(key(written_reply)) else fail line.mistake(:unknown_reply(written_reply))
   meal = fields.get(1) else ""
-  Rsvp { reply, meal: if unknown_meals.has(wording(meal)) { none } else { key(meal) } }
+  note = fields.get(2) else ""
+  Rsvp {
+    reply,
+    meal: if unknown_meals.has(wording(meal)) { none } else { key(meal) },
+    note: if is_blank(note) { none } else { note },
+  }
 }
 
 table reply_for(word: Str) -> Reply? {

@@ -41,6 +41,19 @@ test "the reply and the meal can be left out" {
   expect rsvp_of("Ann | | fish") == Rsvp { reply: :awaited, meal: "fish" }
 }
 
+test "a note keeps its case, and has its spaces evened out" {
+  rsvp = Rsvp { reply: :accepted, meal: "fish", note: "No NUTS, Ann’s EpiPen" }
+  fields = "| yes | fish |\tNo   NUTS,\u{a0}Ann’s EpiPen "
+  expect rsvp_of("Ann {fields}") == rsvp
+  expect entry("+ {fields}") == :plus_one(PlusOne { line_number: 1, name: none, rsvp })
+}
+
+test "only a blank note is no note" {
+  expect rsvp_of("Ann | yes | fish |{each("", " \t", " \u{200b}")}").note is none
+  note = each("-", "?", "TBC")
+  expect rsvp_of("Ann ||| {note}") == Rsvp { reply: :awaited, meal: none, note }
+}
+
 test "a placeholder isn't a meal" {
   meal = each("", "?", "-", "Undecided", "unknown", "TBA", "tbd", "\u{200b}")
   expect rsvp_of("Ann | yes | {meal}").meal is none
@@ -171,7 +184,9 @@ test "a line that could be miscounted is refused" {
     == "line 1: a name can't have a + in it. A plus-one goes on a line beneath their guest"
   expect refusal("Ann | fish")
     == "line 1: \"fish\" isn't a reply. Write yes or no, or leave it blank"
-  expect refusal("Ann | yes | fish | beef") == "line 1: too many fields. Write NAME | REPLY | MEAL"
+  expect refusal("Ann | yes | fish | No nuts |{each(" beef", "")}")
+    == "line 1: too many fields. Write NAME | REPLY | MEAL | NOTE"
+  expect refusal("Ann | yes | fish | Table #4") == "line 1: a comment (#) needs a line of its own"
   expect refusal(each("+ # ask Ann", "Ann | yes # phoned", "Ann | yes | fish # no nuts"))
     == "line 1: a comment (#) needs a line of its own"
 }

@@ -14,8 +14,9 @@ import ./warnings
 
 // Prints the envelopes and meal totals for a guest list. FILE can be - for standard input.
 // Write each household at the margin, as "@ ADDRESS | MORE ADDRESS".
-// Indent each guest beneath it, as "NAME | yes or no | MEAL".
-// Indent each plus-one beneath their guest, as "+ NAME | yes or no | MEAL", with ? for no name.
+// Indent each guest beneath it, as "NAME | yes or no | MEAL | NOTE".
+// Indent each plus-one beneath their guest, as "+ NAME | yes or no | MEAL | NOTE".
+// Write ? for a plus-one with no name. A NOTE, such as "No nuts", is optional.
 data Options { file: cli.FileOrDash }
 
 Options is cli.Cli { file as "FILE" }

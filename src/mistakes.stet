@@ -61,7 +61,7 @@ fn explain(problem: Problem) -> Text {
       "a name can't begin with a number. Give each person a line, as in \"+ Tom\" or \"+ ?\""
     :plus_in_name => "a name can't have a + in it. A plus-one goes on a line beneath their guest"
     :comment_after_person => "a comment (#) needs a line of its own"
-    :too_many_fields => "too many fields. Write NAME | REPLY | MEAL"
+    :too_many_fields => "too many fields. Write NAME | REPLY | MEAL | NOTE"
     :unknown_reply(reply) => "\"{reply}\" isn't a reply. Write yes or no, or leave it blank"
   }
 }

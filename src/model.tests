@@ -25,6 +25,15 @@ table Dish     | written: Str  | shown: Str {
   tbd          | "tbd"         | "undecided"
 }
 
+table Note  | written: Str | shown: Str? {
+  blank     | ""           | none
+  invisible | "\u{200b}"   | none
+  allergy   | "No \t NUTS" | "No NUTS"
+  dish      | "beef"       | "beef"
+  reply     | "yes"        | "yes"
+  dash      | "-"          | "-"
+}
+
 table Placeholder | written: Str {
   asked           | " ?"
   blank           | ""
@@ -78,7 +87,15 @@ table Separator | written: Str {
 
 type Address = one_line | two_lines | missing
 
-data Choice { answer: Answer, dish: Dish, separator: Separator, omits_blanks: Bool, above: Filler }
+data Choice {
+  answer: Answer,
+  dish: Dish,
+  note: Note,
+  separator: Separator,
+  omits_blanks: Bool,
+  above: Filler,
+}
+
 data Home { address: Address, above: Filler }
 
 // Each step adds a person. A household begins with its first guest, so any order is a valid list.
@@ -109,7 +126,12 @@ fn write_list(steps: [Step], style: Style) -> List<Text> {
       :unnamed(placeholder, choice) => ("{style.plus_one}+{placeholder.written}", choice)
     }
 
-    var fields: List<Text> = [start, choice.answer.written, choice.dish.written]
+    var fields: List<Text> = [
+      start,
+      choice.answer.written,
+      choice.dish.written,
+      choice.note.written,
+    ]
     while choice.omits_blanks and fields.last() == "" { fields.pop() }
     if choice.above.written is some(filler) { lines.push(filler) }
     lines.push(fields.join(choice.separator.written))

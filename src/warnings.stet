@@ -33,7 +33,7 @@ type Review { first_line_by_name: Map<Text, Int> = Map(), warnings: List<Text> =
 fn Review.check_person(edit self, line_number: Int, name: Text?, rsvp: Rsvp) {
   name_key = entries.key(name else "")
   words = words_in(name_key)
-  if rsvp.reply == :awaited and (words.has("yes") or words_in(rsvp.meal else "").has("yes")) {
+  if rsvp.reply == :awaited and (words.has("yes") or has_yes_in_meal_or_note(rsvp)) {
     @warn(line_number, "this isn't counted, as the yes is misplaced. Write NAME | REPLY | MEAL")
   }
 
@@ -53,6 +53,11 @@ fn Review.check_person(edit self, line_number: Int, name: Text?, rsvp: Rsvp) {
       "{written} is also on line {first_line}, and is taken to be a different person",
     )
   }
+}
+
+fn has_yes_in_meal_or_note(rsvp: Rsvp) -> Bool {
+  words_in(rsvp.meal else "").has("yes")
+    or (rsvp.note is some(note) and words_in(entries.key(note)).has("yes"))
 }
 
 fn words_in(text: Str) -> List<Str> {

@@ -26,7 +26,7 @@ test "two people on one line" {
 }
 
 test "a yes that isn't in the reply's field" {
-  expect warnings("@ a\n  {each("Ann, yes, fish", "Ann Yes", "Ann | | yes")}")
+  expect warnings("@ a\n  {each("Ann, yes, fish", "Ann Yes", "Ann | | yes", "Ann | | fish | Yes")}")
     == ["line 2: warning: this isn't counted, as the yes is misplaced. Write NAME | REPLY | MEAL"]
 }
 
@@ -129,6 +129,22 @@ test "someone with no reply gets one warning exactly when yes is a word of their
       }
 
       expect warnings("@ a\n  Ann | yes\n{start}{phrase(in_name)} | {reply} |{phrase(meal)}")
+        == expected
+    }
+  }
+}
+
+test "a yes in the note gets that one warning too" (note: List<(Gap, Word)>, meal: Word) {
+  has_yes = meal.is_yes or note.any(((_, word)) => word.is_yes)
+  for start in ["  Bo", "    + Bo", "    + ?"] {
+    for reply in ["", "?", "yes", "no"] {
+      expected: List<Text> = if has_yes and reply is "" | "?" {
+        ["line 3: warning: this isn't counted, as the yes is misplaced. Write NAME | REPLY | MEAL"]
+      } else {
+        []
+      }
+
+      expect warnings("@ a\n  Ann | yes\n{start} | {reply} | {meal.written} |{phrase(note)}")
         == expected
     }
   }
