@@ -1,7 +1,8 @@
 # The guest list's format
 
-A list is plain text in UTF-8, with one household or person on each line.
+A list is plain text in UTF-8, with one household or person on each line, and perhaps a menu.
 
+    = fish | beef | veg curry
     # Ann's side
     @ 12 Elm Street | Salem, OR 97301
       Ann Lee | yes | fish | No nuts
@@ -13,6 +14,7 @@ A line's first visible character says what it is.
 
 | It begins with | It's | Written as |
 |-|-|-|
+| `=` | the menu | `= DISH \| DISH \| …` |
 | `@` | a household | `@ ADDRESS LINE \| ADDRESS LINE \| …` |
 | `+` | a plus-one of the nearest guest above | `+ NAME \| REPLY \| MEAL \| NOTE` |
 | `#` | a comment, at any indentation | `# anything` |
@@ -20,11 +22,11 @@ A line's first visible character says what it is.
 
 Blank lines are ignored. So are spaces and tabs around a field, and a run of them inside a field is
 one space. A comment needs a line of its own: `#` is ordinary text in an address, and is refused on
-a person's line. Control characters other than tabs are refused everywhere, and so are the hidden
-marks that change the direction of text. Lines may end with LF or CR LF.
+a person's line or the menu's. Control characters other than tabs are refused everywhere, and so are
+the hidden marks that change the direction of text. Lines may end with LF or CR LF.
 
 ## Indentation
-1. A household is at the margin, and has at least one guest.
+1. A household is at the margin, and has at least one guest. The menu is at the margin too.
 2. A guest is indented, beneath a household. Every guest in the file is indented like the first.
 3. A plus-one is indented further, beneath a guest of the same household. Every plus-one in the file
    is indented like the first. A guest may have several.
@@ -61,6 +63,12 @@ Turkish `ı`.
 Those words for an unnamed plus-one or an undecided meal match only a whole field. Punctuation in
 them is taken as a space, and `tba`, `tbc` and `tbd` may be spaced out. So `(Guest)`, `plus-one`,
 `N.A.` and `T.B.D.` are among them, and `Kate Date` and `Na` are names.
+
+## The menu
+A list may have one menu, above the first household. Its blank fields are dropped, and its dishes
+are compared and shown as meals are. These are mistakes, and are reported at the menu's line: a
+second menu, a menu below a household, no dishes, a dish that's given twice, a dish that would mean
+undecided, and a `#`.
 
 ## Envelopes
 Each household gets one, in the list's order, with its names and then its address. Replies don't

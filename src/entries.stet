@@ -1,4 +1,4 @@
-// Reads what one line says: an address, or a person's name, reply, meal and note.
+// Reads what one line says: the dishes, an address, or a person's name, reply, meal and note.
 import unicode
 import ./lines { Line }
 
@@ -10,7 +10,12 @@ pub data Rsvp { reply: Reply, meal: Text?, note: Text? = none }
 pub data Guest { line_number: Int, name: Text, rsvp: Rsvp }
 pub data PlusOne { line_number: Int, name: Text?, rsvp: Rsvp }
 
-pub type Entry = household(address: List<Text>) | guest(Guest) | plus_one(PlusOne)
+// Dishes are in the same form as meals.
+pub type Entry =
+  | menu(dishes: List<Text>)
+  | household(address: List<Text>)
+  | guest(Guest)
+  | plus_one(PlusOne)
 
 // What people write for a name or a meal that they don't know yet. Taking "+1" or "+ Guest" for a
 // name would order a meal for the companion of someone who isn't coming. They're in the form that
@@ -70,17 +75,31 @@ spec fn is_rsvp_in(rsvp: Rsvp, fields: [Text]) -> Bool {
     }
 }
 
+spec fn is_valid_menu(dishes: [Text]) -> Bool {
+  dishes.size > 0
+    and (every dish in dishes { not dish.has('#') and not is_undecided(wording(dish)) })
+    and every b in 0..dishes.size {
+      every a in 0..b { key(dishes[a]) != key(dishes[b]) }
+    }
+}
+
 pub fn read(line: Line) -> Entry {
+  claim if succeeds { (result is :menu(_)) == (line.kind == :menu) }
   claim if succeeds { (result is :household(_)) == (line.kind == :household) }
   claim if succeeds { (result is :guest(_)) == (line.kind == :guest) }
 
   spec written = fields_of(line)
   claim succeeds == match line.kind {
+    :menu => is_valid_menu(written.filter(field => not is_blank(field)))
     :household => true
     :guest => is_valid_name(written[0])
       and not is_unnamed(wording(written[0]))
       and is_valid_rsvp(written[1..])
     :plus_one => is_valid_name(written[0]) and is_valid_rsvp(written[1..])
+  }
+
+  claim if succeeds and result is :menu(dishes) {
+    dishes == written.filter(field => not is_blank(field)).map(dish => key(dish))
   }
 
   claim if succeeds and result is :household(address) {
@@ -105,6 +124,7 @@ pub fn read(line: Line) -> Entry {
 
   fields = fields_of(line)
   match line.kind {
+    :menu => :menu(read_dishes(line, fields.filter(field => not is_blank(field))))
     :household => :household(fields.filter(field => not is_blank(field)))
     :guest => {
       name = read_name(line, fields[0]) else fail line.mistake(:unnamed_guest)
@@ -166,8 +186,25 @@ fn begins_with_number(name: Str) -> Bool {
   unicode.words(wording(name)).first() is some(word) and word.chars.all(unicode.is_digit)
 }
 
+fn read_dishes(line: Line, fields: [Text]) -> List<Text> {
+  claim succeeds == is_valid_menu(fields)
+  claim if succeeds { result == fields.map(dish => key(dish)) }
+
+  if fields.any(field => field.has('#')) { fail line.mistake(:trailing_comment) }
+  if fields.is_empty() { fail line.mistake(:empty_menu) }
+  dishes = fields.map(dish => key(dish))
+  var seen = Set<Text>()
+  for at, dish in dishes {
+    if unknown_meals.has(wording(fields[at])) { fail line.mistake(:undecided_dish(fields[at])) }
+    if seen.has(dish) { fail line.mistake(:repeated_dish(dish)) }
+    seen.add(dish)
+  }
+
+  dishes
+}
+
 fn read_name(line: Line, name: Str) -> Text? {
-  if name.has('#') { fail line.mistake(:comment_after_person) }
+  if name.has('#') { fail line.mistake(:trailing_comment) }
   if name.has('+') { fail line.mistake(:plus_in_name) }
   name_key = key(name)
   if name_key is not "" | "?" | "1" {
@@ -187,7 +224,7 @@ fn is_numbered_guest(words: Str) -> Bool {
 }
 
 fn read_rsvp(line: Line, fields: [Text]) -> Rsvp {
-  if fields.any(field => field.has('#')) { fail line.mistake(:comment_after_person) }
+  if fields.any(field => field.has('#')) { fail line.mistake(:trailing_comment) }
   if fields.size > 3 { fail line.mistake(:too_many_fields) }
   written_reply = fields.get(0) else ""
   reply = reply_for(key(written_reply)) else fail line.mistake(:unknown_reply(written_reply))

@@ -27,6 +27,23 @@ test "an address line that shows nothing is blank" {
   expect entry("@ Elm St | \u{feff} \u{200b} | Salem") == :household(["Elm St", "Salem"])
 }
 
+test "a menu has a dish for each field that isn't blank, spelled as a meal is" {
+  expect entry("= Fish | beef || Veg  Curry | \u{200b} | Weißwurst |")
+    == :menu(["fish", "beef", "veg curry", "weisswurst"])
+}
+
+test "a menu needs dishes that all differ, and that are all meals" {
+  expect refusal(each("=", "= | \u{200b} |"))
+    == "line 1: this menu has no dishes. Write = DISH | DISH"
+  expect refusal("= Kid’s  meal | beef | KID'S MEAL")
+    == "line 1: \"kid's meal\" is on the menu twice"
+  expect refusal(each("= fish # or beef", "= fish | #"))
+    == "line 1: a comment (#) needs a line of its own"
+  for dish in ["?", "-", "Undecided", "unknown", "TBA", "T.B.C.", "(tbd)"] {
+    expect refusal("= fish | {dish}") == "line 1: \"{dish}\" can't be a dish, as it means undecided"
+  }
+}
+
 test "a person has a name, a reply and a meal" {
   rsvp = Rsvp { reply: :accepted, meal: "fish" }
   expect entry("Ann\t Lee, Jr.|YES|  Fish ")

@@ -1,6 +1,6 @@
 import ./households { parse }
 
-fn envelope(list: Str) -> Text { lines(parse(list)[0]).join(" / ") }
+fn envelope(list: Str) -> Text { lines(parse(list).households[0]).join(" / ") }
 
 test "guests share a line, above the address" {
   expect envelope("@ Elm St | Salem\n  Ann") == "Ann / Elm St / Salem"

@@ -9,8 +9,10 @@ pub data Party { guest: Guest, plus_ones: List<PlusOne> }
 
 pub data Household { address: List<Text>, parties: List<Party> }
 
+pub data GuestList { menu: List<Text>?, households: List<Household> }
+
 // All of the indentation is checked before any line's fields are read.
-pub fn parse(file: [u8]) -> List<Household> {
+pub fn parse(file: [u8]) -> GuestList {
   // Unclear indentation is refused at its first line, whatever else is wrong with the fields.
   claim if lines.split(file) returns list and not indentation.is_all_clear(list) {
     fails Mistake { line_number, .. } and indentation.is_first_unclear(line_number, list)
@@ -20,10 +22,11 @@ pub fn parse(file: [u8]) -> List<Household> {
   claim succeeds
     == (lines.split(file) returns list
       and indentation.is_all_clear(list)
+      and has_no_misplaced_menu(list)
       and has_no_empty_household(list)
       and every line in list { entries.read(line) succeeds })
 
-  // The households hold what each line says, in the list's order, and nothing else.
+  // The menu and the households hold what each line says, in the list's order, and nothing else.
   claim if succeeds {
     lines.split(file) returns list
       and written_out(result).size == list.size
@@ -32,6 +35,7 @@ pub fn parse(file: [u8]) -> List<Household> {
 
   list = lines.split(file)
   indentation.check(list)
+  refuse_misplaced_menus(list)
   refuse_empty_households(list)
   nest(list.map(line => entries.read(line)))
 }
@@ -47,6 +51,23 @@ pub proof fn commenting_out_moves_nobody(edited: Str, original: Str) {
   }
 
   lines.keeps_owners(edited.lines(), original.lines(), edited.lines().size)
+}
+
+// Only the first line may be a menu, so there's at most one, and it's above every household.
+spec fn has_no_misplaced_menu(list: [Line]) -> Bool {
+  every at, line in list {
+    if line.kind == :menu { at == 0 }
+  }
+}
+
+fn refuse_misplaced_menus(list: [Line]) {
+  claim succeeds == has_no_misplaced_menu(list)
+
+  for at, line in list {
+    if at == 0 or line.kind != :menu { continue }
+    if list[0].kind == :menu { fail line.mistake(:second_menu(list[0].number)) }
+    fail line.mistake(:menu_below_household)
+  }
 }
 
 spec fn has_no_empty_household(list: [Line]) -> Bool {
@@ -65,8 +86,16 @@ fn refuse_empty_households(list: [Line]) {
   }
 }
 
-// The entries that it would take to write the households out again.
-spec fn written_out(households: [Household]) -> [Entry] {
+// The entries that it would take to write the list out again.
+spec fn written_out(list: GuestList) -> [Entry] {
+  menu_written_out(list.menu) + households_written_out(list.households)
+}
+
+spec fn menu_written_out(menu: List<Text>?) -> [Entry] {
+  if menu is some(dishes) { [Entry.menu(dishes)] } else { [] }
+}
+
+spec fn households_written_out(households: [Household]) -> [Entry] {
   households.flat_map(
     household => [Entry.household(household.address)] + parties_written_out(household.parties)
   )
@@ -78,33 +107,36 @@ spec fn parties_written_out(parties: [Party]) -> [Entry] {
   )
 }
 
-// Whether there's a household for every guest to join, and a guest for every plus-one.
+// Whether any menu comes first, and there's a household for every guest to join, and a guest for
+// every plus-one.
 spec fn has_place_for_everyone(list: [Entry]) -> Bool {
   every at, entry in list {
     match entry {
+      :menu(_) => at == 0
       :household(_) => true
-      :guest(_) => at > 0
-      :plus_one(_) => at > 0 and list[at - 1] is not :household(_)
+      :guest(_) => at > 0 and list[at - 1] is not :menu(_)
+      :plus_one(_) => at > 0 and list[at - 1] is :guest(_) | :plus_one(_)
     }
   }
 }
 
-fn nest(list: [Entry]) -> List<Household> {
+fn nest(list: [Entry]) -> GuestList {
   proved require has_place_for_everyone(list)
   claim never panics
 
   // Nobody is lost, repeated or moved.
   claim written_out(result) == list
 
-  var households = List<Household>()
+  var menu: List<Text>? = none, households = List<Household>()
   for at, entry in list {
-    invariant written_out(households) == list[..at]
-    invariant if at > 0 { households.size > 0 }
-    invariant if at > 0 and list[at - 1] is not :household(_) {
+    invariant menu_written_out(menu) + households_written_out(households) == list[..at]
+    invariant if at > 0 and list[at - 1] is not :menu(_) { households.size > 0 }
+    invariant if at > 0 and list[at - 1] is :guest(_) | :plus_one(_) {
       households[households.size - 1].parties.size > 0
     }
 
     match entry {
+      :menu(dishes) => menu = dishes
       :household(address) => households.push(Household { address, parties: [] })
       :guest(guest) => {
         edit household = households.last() else panic("a guest has no household")
@@ -118,5 +150,5 @@ fn nest(list: [Entry]) -> List<Household> {
     }
   }
 
-  households
+  GuestList { menu, households }
 }

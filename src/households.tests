@@ -16,13 +16,13 @@ test "people belong to the nearest household and guest above them" {
     @ Oak St
       Di
         + Ed
-    """)
+    """).households
   expect households.map(household => household.address.join("/")) == ["Elm St", "Oak St"]
   expect households.map(household => household.parties.map(sketch).join(" "))
     == ["Ann Bob+?+Cy", "Di+Ed"]
 }
 
-test "an empty list has no households" { expect parse("# nobody yet\n").is_empty() }
+test "an empty list has no households" { expect parse("# nobody yet\n").households.is_empty() }
 
 test "a household needs a guest" {
   for list in ["@ Elm St\n  Ann\n@ Oak St", "@ Elm St\n  Ann\n@ Oak St\n@ Salem, OR\n  Bob"] {
@@ -38,9 +38,9 @@ test "indentation is reported ahead of a mistake in a field" {
 }
 
 // For each person's line, their household's address and the line of the guest whose party it is.
-fn places(households: [Household]) -> Map<Int, (List<Text>, Int)> {
+fn places(list: GuestList) -> Map<Int, (List<Text>, Int)> {
   var by_line = Map<Int, (List<Text>, Int)>()
-  for household in households {
+  for household in list.households {
     for party in household.parties {
       place = (household.address, party.guest.line_number)
       by_line[party.guest.line_number] = place
@@ -71,4 +71,30 @@ test "whichever lines are commented out, everyone else stays where they were or 
     after = parse(edited.join("\n")) catch _ { continue }
     expect places(after) == remaining
   }
+}
+
+test "a menu goes above the first household, and may be all that there is" {
+  list = parse("# Dinner\n\n= fish | beef\n@ Elm St\n  Ann")
+  expect list.menu == ["fish", "beef"]
+  expect list.households.map(household => household.parties.map(sketch).join(" ")) == ["Ann"]
+  expect parse("=fish") == GuestList { menu: ["fish"], households: [] }
+  expect parse("# = fish\n@ Elm St = home\n  Ann").menu is none
+}
+
+test "a menu anywhere else is refused at its own line" {
+  list: List<Text> = ["@ Elm St", "  Ann", "    + ?", "    + Bo", "  Cy", "@ Oak St", "  Di"]
+  for at in 0..=list.size {
+    edited = (list[..at] + ["= fish"] + list[at..]).join("\n")
+    expect parse("\n= beef\n{edited}") fails Mistake { line_number, problem: :second_menu(2) }
+      and line_number == at + 3
+    if at > 0 {
+      expect parse(edited) fails Mistake { line_number, problem: :menu_below_household }
+        and line_number == at + 1
+    }
+  }
+}
+
+test "a misplaced menu is reported after indentation, and ahead of other mistakes" {
+  expect parse("@ a\n  Ann\n= fish\nBob") fails Mistake { line_number: 4, .. }
+  expect parse("@ a\n@ b\n  Ann | maybe\n= fish") fails Mistake { line_number: 4, .. }
 }

@@ -10,16 +10,21 @@ spec fn is_clear(line: Line, above: [Line]) -> Bool {
   }
 
   line.cut_off_by is none and match line.kind {
-    :household => line.indent == :margin
-    :guest => is_indented and lines_up and above.size > 0
+    :menu | :household => line.indent == :margin
+    :guest => is_indented and lines_up and last_kind(above) is not none
     :plus_one => is_indented
       and lines_up
-      and above.size > 0
-      and above[above.size - 1].kind != :household
+      and last_kind(above) is some(:guest | :plus_one)
       and every other in above {
         if other.kind == :guest { is_inside(line.indent, other.indent) }
       }
   }
+}
+
+// Nobody belongs to a menu, so this looks past one.
+pub spec fn last_kind(above: [Line]) -> Kind? {
+  last = above.last() else return none
+  if last.kind == :menu { last_kind(above[..above.size - 1]) } else { last.kind }
 }
 
 // This is kept apart from `is_deeper`, so that one slip can't change both the code and its claim.
@@ -45,16 +50,17 @@ pub fn check(lines: [Line]) fails Mistake {
   claim succeeds == is_all_clear(lines)
   claim if fails Mistake { line_number, .. } { is_first_unclear(line_number, lines) }
 
-  // No line that's accepted looks, by its indentation, like a line of another kind.
+  // No line that's accepted looks, by its indentation, like a line of another level.
   claim if succeeds {
     every a in lines {
-      every b in lines { (a.indent == b.indent) == (a.kind == b.kind) }
+      every b in lines { (a.indent == b.indent) == (a.kind.level == b.kind.level) }
     }
   }
 
   // The first guest and the first plus-one set the indentation for the rest.
-  var first_guest: Line? = none, first_plus_one: Line? = none
+  var first_guest: Line? = none, first_plus_one: Line? = none, previous: Kind? = none
   for at, line in lines {
+    invariant previous == last_kind(lines[..at])
     invariant every earlier in 0..at { is_clear(lines[earlier], lines[..earlier]) }
     invariant stands_for(first_guest, :guest, lines[..at])
     invariant stands_for(first_plus_one, :plus_one, lines[..at])
@@ -64,15 +70,16 @@ pub fn check(lines: [Line]) fails Mistake {
 
     if line.indent == :mixed { fail line.mistake(:mixed_indentation) }
     match line.kind {
+      :menu => if line.indent != :margin { fail line.mistake(:indented_menu) }
       :household => if line.indent != :margin { fail line.mistake(:indented_household) }
       :guest => {
         if line.indent == :margin { fail line.mistake(:guest_at_margin) }
-        if at == 0 { fail line.mistake(:guest_without_household) }
+        if previous is none { fail line.mistake(:guest_without_household) }
         line_up(line, edit first_guest)
       }
       :plus_one => {
         guest = first_guest else fail line.mistake(:plus_one_without_guest)
-        if lines[at - 1].kind == :household { fail line.mistake(:plus_one_without_guest) }
+        if previous == :household { fail line.mistake(:plus_one_without_guest) }
         if not is_deeper(line.indent, guest.indent) {
           fail line.mistake(:plus_one_not_deeper(line.indent, guest.indent))
         }
@@ -82,6 +89,7 @@ pub fn check(lines: [Line]) fails Mistake {
     }
 
     if line.cut_off_by is some(comment) { fail line.mistake(:cut_off(line.kind, comment)) }
+    if line.kind != :menu { previous = line.kind }
   }
 }
 

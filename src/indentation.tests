@@ -47,6 +47,20 @@ test "everyone needs a line to belong to" {
   expect verdict("@ a\n  Ann\n@ b\n    + ?") == "line 4: {no_guest}"
 }
 
+test "a menu belongs at the margin" {
+  (above, number) = each(("", 1), ("@ a\n", 2), ("@ a\n  Ann\n", 3))
+  expect verdict("{above}{each("  ", "    ", "\t")}= fish")
+    == "line {number}: unclear indentation: a menu (=) belongs at the margin, above the first household"
+}
+
+test "nobody can belong to a menu" {
+  expect verdict("= fish\n  Ann")
+    == "line 2: unclear indentation: this guest has no household (@) above them"
+  no_guest = "unclear indentation: this plus-one has no guest above them in their household"
+  expect verdict("= fish\n    + ?") == "line 2: {no_guest}"
+  expect verdict("@ a\n  Ann\n@ b\n= fish\n    + ?") == "line 5: {no_guest}"
+}
+
 test "the first unclear line is the one reported" {
   expect verdict("@ a\n  Ann\n   Bo\nCy").starts_with("line 3: ")
 }

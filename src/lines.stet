@@ -3,17 +3,18 @@ import unicode
 import ./mistakes { Mistake, Problem }
 
 // A line's first character gives its kind, so the indentation can be checked and not just trusted.
-pub table Kind | noun: Str {
-  household    | "household"
-  guest        | "guest"
-  plus_one     | "plus-one"
+pub table Kind | noun: Str   | level: Int {
+  menu         | "menu"      | 0
+  household    | "household" | 0
+  guest        | "guest"     | 1
+  plus_one     | "plus-one"  | 2
 }
 
 // `mixed` is anything but all spaces or all tabs. How wide it looks depends on the editor.
 pub type Indent = margin | spaces(Size) | tabs(Size) | mixed
 
-// `text` is what follows the indentation and the `@` or `+`. `cut_off_by` is the number of the
-// nearest comment that may be this person's own guest or household, commented out.
+// `text` is what follows the indentation and the `=`, `@` or `+`. `cut_off_by` is the number of
+// the nearest comment that may be this person's own guest or household, commented out.
 pub data Line { number: Int, indent: Indent, kind: Kind, text: Text, cut_off_by: Int? = none }
 
 pub fn Line.mistake(self, take problem: Problem) -> Mistake {
@@ -56,6 +57,7 @@ spec fn text_of(written: [u8]) -> [u8] {
 // This is none for a blank line or a comment.
 spec fn kind_of(written: [u8]) -> Kind? {
   if is_blank_or_comment(written) { return none }
+  if visible_part(written).starts_with("=") { return :menu }
   if visible_part(written).starts_with("@") { return :household }
   if visible_part(written).starts_with("+") { :plus_one } else { :guest }
 }
@@ -65,7 +67,7 @@ spec fn kind_of(written: [u8]) -> Kind? {
 spec fn comment_cutting_off(kind: Kind, above: [Str]) -> Int? {
   last = above.last() else return none
   match kind {
-    :household => return none
+    :menu | :household => return none
     :guest => {
       if kind_of(last) == :household { return none }
       if is_comment(last) and text_of(last).starts_with("@") { return above.size }
@@ -83,9 +85,11 @@ spec fn comment_cutting_off(kind: Kind, above: [Str]) -> Int? {
 spec fn is_read_from(line: Line, written: [u8]) -> Bool {
   visible = visible_part(written)
   is_measure_of(line.indent, written[..written.size - visible.size]) and match line.kind {
+    :menu => visible == "=" + line.text
     :household => visible == "@" + line.text
     :plus_one => visible == "+" + line.text
-    :guest => visible == line.text and not visible.starts_with("@") and not visible.starts_with("+")
+    :guest => visible == line.text
+      and not (visible.starts_with("=") or visible.starts_with("@") or visible.starts_with("+"))
   }
 }
 
@@ -162,7 +166,7 @@ pub fn split(file: [u8]) -> List<Line> {
 
     (kind, text) = split_marker(content)
     cut_off_by: Int? = match kind {
-      :household => none
+      :menu | :household => none
       :guest => hidden_household
       :plus_one => hidden_guest
     }
@@ -220,6 +224,7 @@ fn comment_text(written: Str) -> Str {
 }
 
 fn split_marker(content: Str) -> (Kind, Str) {
+  if content.strip_prefix("=") is some(dishes) { return (:menu, dishes) }
   if content.strip_prefix("@") is some(address) { return (:household, address) }
   if content.strip_prefix("+") is some(person) { return (:plus_one, person) }
   (:guest, content)

@@ -26,7 +26,7 @@ claim never uses Stdout except [io.write_stdout, cli.read, cli.report]
 
 claim before io.write_stdout(output) {
   io.write_stdout never called and any io.Reader.read_all returned file {
-    households.parse(file) returns list and output == report.render(list)
+    households.parse(file) returns list and output == report.render(list.households)
   }
 }
 
@@ -47,17 +47,19 @@ fn print_report(file: [u8]) -> u8 {
     if io.write_stdout failed _ {
       result == 3
     } else {
-      result == 0 and io.printed() == report.render(list)
+      result == 0 and io.printed() == report.render(list.households)
     }
   }
 
   list = households.parse(file) catch mistake { return report_error(1, mistake.message()) }
-  io.write_stdout(report.render(list)) catch e {
+  io.write_stdout(report.render(list.households)) catch e {
     return report_error(3, "the output is incomplete: {e}")
   }
 
   // These come last, so that a long report doesn't scroll them away.
-  for warning in warnings.about(list) { Log.line("guestlist: {system.unquoted_line(warning)}") }
+  for warning in warnings.about(list.households) {
+    Log.line("guestlist: {system.unquoted_line(warning)}")
+  }
 
   0
 }

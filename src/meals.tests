@@ -1,6 +1,6 @@
 import ./households { parse }
 
-fn totals(list: Str) -> Totals { count(parse(list)) }
+fn totals(list: Str) -> Totals { count(parse(list).households) }
 
 test "an unnamed plus-one needs their own yes and their guest's, whatever the others said" {
   guest = each("yes", "no", "")

@@ -7,6 +7,7 @@ pub type Problem =
   | not_utf8
   | control_character(Char)
   | mixed_indentation
+  | indented_menu
   | indented_household
   | guest_at_margin
   | guest_without_household
@@ -14,12 +15,17 @@ pub type Problem =
   | plus_one_not_deeper(own: Indent, guests: Indent)
   | out_of_line(own: Indent, first_of_kind: Line)
   | cut_off(own: Kind, comment_line: Int)
+  | second_menu(first_line: Int)
+  | menu_below_household
+  | empty_menu
+  | repeated_dish(Text)
+  | undecided_dish(Text)
   | empty_household
   | unnamed_guest
   | not_a_name(Text)
   | number_before_name
   | plus_in_name
-  | comment_after_person
+  | trailing_comment
   | too_many_fields
   | unknown_reply(Text)
 
@@ -35,6 +41,7 @@ fn explain(problem: Problem) -> Text {
     :control_character(char) =>
       "remove the hidden control character U+{Int(char).hex(4).upper_ascii()}"
     :mixed_indentation => unclear("use only ordinary spaces, or only tabs")
+    :indented_menu => unclear("a menu (=) belongs at the margin, above the first household")
     :indented_household => unclear("a household (@) belongs at the margin")
     :guest_at_margin =>
       unclear("indent this if it's a guest, or begin it with @ if it's a household")
@@ -52,6 +59,12 @@ fn explain(problem: Problem) -> Text {
         + "and their {if own == :guest { "household" } else { "guest" }}, "
         + "so comment this line out as well, or move the comment"
     )
+    :second_menu(first_line) =>
+      "there's already a menu on line {first_line}. All of the dishes go on that line, split by |"
+    :menu_below_household => "a menu (=) belongs above the first household"
+    :empty_menu => "this menu has no dishes. Write = DISH | DISH"
+    :repeated_dish(dish) => "\"{dish}\" is on the menu twice"
+    :undecided_dish(dish) => "\"{dish}\" can't be a dish, as it means undecided"
     :empty_household =>
       "this household has no guests. Its whole address goes on one line, split by |"
     :unnamed_guest => "a guest needs a name. For a plus-one, write + on a line beneath their guest"
@@ -60,7 +73,7 @@ fn explain(problem: Problem) -> Text {
     :number_before_name =>
       "a name can't begin with a number. Give each person a line, as in \"+ Tom\" or \"+ ?\""
     :plus_in_name => "a name can't have a + in it. A plus-one goes on a line beneath their guest"
-    :comment_after_person => "a comment (#) needs a line of its own"
+    :trailing_comment => "a comment (#) needs a line of its own"
     :too_many_fields => "too many fields. Write NAME | REPLY | MEAL | NOTE"
     :unknown_reply(reply) => "\"{reply}\" isn't a reply. Write yes or no, or leave it blank"
   }

@@ -272,7 +272,7 @@ test "the whole report matches the model" (
     lines.remove(comment)
   }
 
-  expect render(parse(editor.save(lines)))
+  expect render(parse(editor.save(lines)).households)
     == "ENVELOPES\n\n{model_envelopes(steps)}MEALS\n\n{model_totals(steps)}"
 }
 
@@ -316,10 +316,10 @@ test "a damaged list gives a report or names one of its lines" (
   var file = copy example
   for (position, byte) in changes { file[Int(position) % example.size] = byte }
   file.truncate(example.size - Int(size) % example.size)
-  households = parse(file) catch mistake {
+  list = parse(file) catch mistake {
     expect 1 <= mistake.line_number <= file.split('\n').count()
     return
   }
 
-  expect render(households).contains("\nTotal ")
+  expect render(list.households).contains("\nTotal ")
 }

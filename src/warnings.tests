@@ -1,6 +1,6 @@
 import ./households { parse }
 
-fn warnings(list: Str) -> List<Text> { about(parse(list)) }
+fn warnings(list: Str) -> List<Text> { about(parse(list).households) }
 
 test "an ordinary list has no warnings" {
   expect warnings("@ a\n  Sandy Hayes\n    + | yes\n  Bob Yes | yes\n    +\n    + Di | yes")
