@@ -1,0 +1,83 @@
+// Lists everyone who's invited, and decides whether they're counted, awaited or not coming.
+import ./entries { Guest, PlusOne, Reply, Rsvp }
+import ./households { Household, Party }
+import ./meals
+
+pub type Standing = counted | awaited | not_coming
+
+// An unnamed plus-one goes by their own guest's name.
+pub type Name = own(Text) | guest_of(Text)
+
+pub data Person { line_number: Int, name: Name, rsvp: Rsvp, standing: Standing }
+
+// Everyone, in the list's order and in FORMAT.md's words.
+pub spec fn people_in(households: [Household]) -> [Person] {
+  households.flat_map(household => household.parties.flat_map(party => people_of(party)))
+}
+
+spec fn people_of(party: Party) -> [Person] {
+  guest = party.guest
+  [named(guest.line_number, guest.name, guest.rsvp)]
+    + party.plus_ones.map(plus_one => companion(plus_one, guest))
+}
+
+spec fn named(line_number: Int, name: Text, rsvp: Rsvp) -> Person {
+  standing: Standing = match rsvp.reply {
+    :accepted => :counted
+    :awaited => :awaited
+    :declined => :not_coming
+  }
+
+  Person { line_number, name: :own(name), rsvp, standing }
+}
+
+spec fn companion(plus_one: PlusOne, guest: Guest) -> Person {
+  if plus_one.name is some(name) { return named(plus_one.line_number, name, plus_one.rsvp) }
+  standing: Standing = match (plus_one.rsvp.reply, guest.rsvp.reply) {
+    (:accepted, :accepted) => :counted
+    (:declined, _) | (_, :declined) => :not_coming
+    else => :awaited
+  }
+
+  Person {
+    line_number: plus_one.line_number,
+    name: :guest_of(guest.name),
+    rsvp: plus_one.rsvp,
+    standing,
+  }
+}
+
+pub fn everyone(households: [Household]) -> List<Person> {
+  claim result == people_in(households)
+
+  households.flat_map(household => household.parties.flat_map(party => members(party)))
+}
+
+fn members(party: Party) -> List<Person> {
+  claim result == people_of(party)
+
+  Guest { line_number, name, rsvp } = party.guest
+  [Person { line_number, name: :own(name), rsvp, standing: own_standing(rsvp.reply) }]
+    + party.plus_ones.map(plus_one => Person {
+      line_number: plus_one.line_number,
+      name: if plus_one.name is some(own) { :own(own) } else { :guest_of(name) },
+      rsvp: plus_one.rsvp,
+      standing: plus_one_standing(plus_one, party.guest),
+    })
+}
+
+table own_standing(reply: Reply) -> Standing {
+  :accepted => :counted
+  :awaited  => :awaited
+  :declined => :not_coming
+}
+
+fn plus_one_standing(plus_one: PlusOne, guest: Guest) -> Standing {
+  if meals.is_attending(plus_one, guest) { return :counted }
+  if plus_one.name is not none { return own_standing(plus_one.rsvp.reply) }
+  if plus_one.rsvp.reply == :declined or guest.rsvp.reply == :declined {
+    :not_coming
+  } else {
+    :awaited
+  }
+}
