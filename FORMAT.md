@@ -70,6 +70,10 @@ are compared and shown as meals are. These are mistakes, and are reported at the
 second menu, a menu below a household, no dishes, a dish that's given twice, a dish that would mean
 undecided, and a `#`.
 
+With a menu, the run stops if someone who's counted or awaited has a meal that isn't on it. The
+first such line is reported, and only if the list has no other mistake. Undecided is always allowed,
+and other people's meals aren't checked.
+
 ## Envelopes
 Each household gets one, in the list's order, with its names and then its address. Replies don't
 change it.
@@ -85,6 +89,11 @@ change it.
 
 Each person who's attending is counted once. Meals are shown in lower case, with `ss` for `ß`, and
 sorted. They're followed by `undecided` and the total.
+
+## Who's awaited
+- A guest or a named plus-one is awaited if they have no reply.
+- An unnamed plus-one is awaited if they aren't counted, and neither they nor their own guest has
+  said `no`.
 
 ## Warnings
 These are pointed out on standard error. They don't stop the run or change the totals.

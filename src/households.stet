@@ -2,6 +2,7 @@
 import ./entries { Entry, Guest, PlusOne }
 import ./indentation
 import ./lines { Line }
+import ./menu
 import ./mistakes { Mistake }
 
 // A guest, and the companions that they may bring.
@@ -11,8 +12,22 @@ pub data Household { address: List<Text>, parties: List<Party> }
 
 pub data GuestList { menu: List<Text>?, households: List<Household> }
 
-// All of the indentation is checked before any line's fields are read.
+// Meals are held to the menu only once the list has no other mistake.
 pub fn parse(file: [u8]) -> GuestList {
+  claim succeeds == (read_lines(file) returns list and menu.is_kept(list))
+  claim if succeeds { result == read_lines(file) }
+  claim if read_lines(file) fails other { fails mistake and mistake == other }
+  claim if read_lines(file) returns list and not menu.is_kept(list) {
+    fails Mistake { line_number, .. } and menu.is_first_off_menu(line_number, list)
+  }
+
+  list = read_lines(file)
+  menu.check(list)
+  list
+}
+
+// All of the indentation is checked before any line's fields are read.
+fn read_lines(file: [u8]) -> GuestList {
   // Unclear indentation is refused at its first line, whatever else is wrong with the fields.
   claim if lines.split(file) returns list and not indentation.is_all_clear(list) {
     fails Mistake { line_number, .. } and indentation.is_first_unclear(line_number, list)
@@ -91,8 +106,8 @@ spec fn written_out(list: GuestList) -> [Entry] {
   menu_written_out(list.menu) + households_written_out(list.households)
 }
 
-spec fn menu_written_out(menu: List<Text>?) -> [Entry] {
-  if menu is some(dishes) { [Entry.menu(dishes)] } else { [] }
+spec fn menu_written_out(offered: List<Text>?) -> [Entry] {
+  if offered is some(dishes) { [Entry.menu(dishes)] } else { [] }
 }
 
 spec fn households_written_out(households: [Household]) -> [Entry] {
@@ -127,16 +142,16 @@ fn nest(list: [Entry]) -> GuestList {
   // Nobody is lost, repeated or moved.
   claim written_out(result) == list
 
-  var menu: List<Text>? = none, households = List<Household>()
+  var offered: List<Text>? = none, households = List<Household>()
   for at, entry in list {
-    invariant menu_written_out(menu) + households_written_out(households) == list[..at]
+    invariant menu_written_out(offered) + households_written_out(households) == list[..at]
     invariant if at > 0 and list[at - 1] is not :menu(_) { households.size > 0 }
     invariant if at > 0 and list[at - 1] is :guest(_) | :plus_one(_) {
       households[households.size - 1].parties.size > 0
     }
 
     match entry {
-      :menu(dishes) => menu = dishes
+      :menu(dishes) => offered = dishes
       :household(address) => households.push(Household { address, parties: [] })
       :guest(guest) => {
         edit household = households.last() else panic("a guest has no household")
@@ -150,5 +165,5 @@ fn nest(list: [Entry]) -> GuestList {
     }
   }
 
-  GuestList { menu, households }
+  GuestList { menu: offered, households }
 }

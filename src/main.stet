@@ -13,6 +13,8 @@ import ./report
 import ./warnings
 
 // Prints the envelopes and meal totals for a guest list. FILE can be - for standard input.
+// An optional menu goes first, as "= DISH | DISH". A meal then has to be on it, or be undecided,
+// for anyone who's counted or awaited.
 // Write each household at the margin, as "@ ADDRESS | MORE ADDRESS".
 // Indent each guest beneath it, as "NAME | yes or no | MEAL | NOTE".
 // Indent each plus-one beneath their guest, as "+ NAME | yes or no | MEAL | NOTE".

@@ -210,3 +210,30 @@ test "a yes among the meal's words gets a warning, and isn't counted" with scena
     }
   })
 }
+
+test "a meal that isn't on the menu stops the run" with scenarios {
+  list = """
+    = fish | beef
+    @ 12 Elm Street
+      Ann Lee | no | lamb
+        + ? | yes | lamb
+      Bob Lee | | fsh
+      Cy Lee | yes | fish, no nuts
+    """
+  with_tool(() => {
+    expect run_command("-", input: list) == CommandResult {
+      exit_code: 1,
+      stderr: "guestlist: line 5: \"fsh\" isn't on the menu (fish | beef). A note goes in the fourth field\n",
+    }
+  })
+}
+
+test "a dish that's given twice stops the run" with scenarios {
+  list = "# menu\n= fish | beef | FISH\n@ 12 Elm Street\n  Ann Lee | yes | fish\n"
+  with_tool(() => {
+    expect run_command("-", input: list) == CommandResult {
+      exit_code: 1,
+      stderr: "guestlist: line 2: \"fish\" is on the menu twice\n",
+    }
+  })
+}
