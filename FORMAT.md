@@ -88,7 +88,8 @@ change it.
 - An unnamed plus-one is attending if their reply is `yes` and so is their own guest's.
 
 Each person who's attending is counted once. Meals are shown in lower case, with `ss` for `ß`, and
-sorted. They're followed by `undecided` and the total.
+sorted. With a menu, there's instead a row for every dish, in the menu's order, even at 0. They're
+followed by `undecided` and the total.
 
 ## Who's awaited
 - A guest or a named plus-one is awaited if they have no reply.

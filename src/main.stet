@@ -28,7 +28,7 @@ claim never uses Stdout except [io.write_stdout, cli.read, cli.report]
 
 claim before io.write_stdout(output) {
   io.write_stdout never called and any io.Reader.read_all returned file {
-    households.parse(file) returns list and output == report.render(list.households)
+    households.parse(file) returns list and output == report.render(list)
   }
 }
 
@@ -49,12 +49,12 @@ fn print_report(file: [u8]) -> u8 {
     if io.write_stdout failed _ {
       result == 3
     } else {
-      result == 0 and io.printed() == report.render(list.households)
+      result == 0 and io.printed() == report.render(list)
     }
   }
 
   list = households.parse(file) catch mistake { return report_error(1, mistake.message()) }
-  io.write_stdout(report.render(list.households)) catch e {
+  io.write_stdout(report.render(list)) catch e {
     return report_error(3, "the output is incomplete: {e}")
   }
 

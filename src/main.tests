@@ -237,3 +237,30 @@ test "a dish that's given twice stops the run" with scenarios {
     }
   })
 }
+
+const list_with_menu = """
+  # Our wedding
+  = Fish | beef || Veg  Curry
+  @ 12 Elm Street
+    Ann Lee | yes | FISH | No   nuts
+      + ? | yes | fish
+    Bob Lee | yes | TBD | Halal
+    Cy Lee | | beef | Coeliac
+  @ 9 Oak Road
+    Di Park | no | lobster | Vegan
+      + Ed Ruiz | yes | veg curry |
+  """
+
+const ed_warning =
+  "guestlist: line 10: warning: this named plus-one is counted, though Di Park hasn't accepted\n"
+
+test "the totals have a row for every dish, in the menu's order" with scenarios {
+  with_tool(() => {
+    expect run_command("-", input: list_with_menu) == CommandResult {
+      stdout: "ENVELOPES\n\nAnn Lee and Guest\nBob Lee and Cy Lee\n12 Elm Street\n\n"
+        + "Di Park and Ed Ruiz\n9 Oak Road\n\n"
+        + "MEALS\n\nfish       2\nbeef       0\nveg curry  1\nundecided  1\nTotal      4\n",
+      stderr: ed_warning,
+    }
+  })
+}

@@ -236,15 +236,19 @@ fn model_envelopes(steps: [Step]) -> Text {
   envelopes
 }
 
-fn model_totals(steps: [Step]) -> Text {
+// The meals that have a row, apart from undecided.
+fn model_meals(steps: [Step]) -> List<Text> {
+  all: List<Text> = ["beef", "fish", "fish pie"]
+  all.filter(dish => dishes_served(steps).has(dish))
+}
+
+fn model_totals(steps: [Step], listed: [Text]) -> Text {
   served = dishes_served(steps)
   width = "{served.size}".size
   var totals = ""
-  for dish in ["beef", "fish", "fish pie", "undecided"] {
+  for dish in listed + ["undecided"] {
     count = served.count(each_dish => each_dish == dish)
-    if count > 0 or dish == "undecided" {
-      totals.add("{dish.pad_end(9)}  {"{count}".pad_start(width)}\n")
-    }
+    totals.add("{dish.pad_end(9)}  {"{count}".pad_start(width)}\n")
   }
 
   totals + "Total      {served.size}\n"
@@ -272,8 +276,84 @@ test "the whole report matches the model" (
     lines.remove(comment)
   }
 
-  expect render(parse(editor.save(lines)).households)
-    == "ENVELOPES\n\n{model_envelopes(steps)}MEALS\n\n{model_totals(steps)}"
+  expect render(parse(editor.save(lines)))
+    == "ENVELOPES\n\n{model_envelopes(steps)}MEALS\n\n{model_totals(steps, model_meals(steps))}"
+}
+
+table Menu   | written: Str                 | shown: Str {
+  unsorted   | "= Fish  Pie | BEEF || fish" | "fish pie,beef,fish"
+  with_spare | "=lamb|fish|beef|fish pie|"  | "lamb,fish,beef,fish pie"
+  no_pie     | "= fish | beef"              | "fish,beef"
+  only_fish  | "=\tFish"                    | "fish"
+}
+
+fn Menu.dishes(self) -> List<Text> { @shown.split(',').map(dish => "{dish}") }
+
+// `at` is the person's step. Anyone who's neither counted nor awaited has no Diner.
+data Diner { at: Int, name: Text, choice: Choice, is_counted: Bool }
+
+fn diners(steps: [Step]) -> List<Diner> {
+  var found = List<Diner>(), guest_at = 0, guest_answer = Answer.blank
+  for at, step in steps {
+    if step is :household(_, choice) | :guest(choice) {
+      guest_at = at
+      guest_answer = choice.answer
+    }
+
+    match step {
+      :household(_, choice) | :guest(choice) | :named(choice) => if choice.answer != :no {
+        found.push(Diner { at, name: "<P{at}>", choice, is_counted: said_yes(choice) })
+      }
+      :unnamed(_, choice) => if choice.answer != :no and guest_answer != :no {
+        is_counted = said_yes(choice) and guest_answer is :yes | :shouted_yes
+        found.push(Diner { at, name: "Guest of <P{guest_at}>", choice, is_counted })
+      }
+    }
+  }
+
+  found
+}
+
+// Leaves out the comments that would stop the run.
+fn write_clear_list(steps: [Step], style: Style) -> List<Text> {
+  var lines = write_list(steps, style)
+  while first_left_behind(lines) is some((_, comment)) { lines.remove(comment) }
+  lines
+}
+
+// The numbers of the people's lines, below a menu.
+fn people_lines(lines: [Text]) -> List<Int> {
+  var numbers = List<Int>()
+  for at, line in lines {
+    if Filler.all.any(filler => filler.written == line) or line.starts_with("@") { continue }
+    numbers.push(at + 2)
+  }
+
+  numbers
+}
+
+test "with a menu, the report or the refusal matches the model" (
+  home: Home,
+  first: Choice,
+  rest: List<Step>,
+  style: Style,
+  editor: Editor,
+) {
+  steps = steps_of(home, first, rest)
+  lines = write_clear_list(steps, style)
+  for menu in Menu.all {
+    list = editor.save(["{menu.written}"] + lines)
+    allowed = menu.dishes() + ["undecided"]
+    if diners(steps).first_where(diner => not allowed.has(diner.choice.dish.shown)) is some(diner) {
+      expect refusal(list).starts_with(
+        "line {people_lines(lines)[diner.at]}: \"{diner.choice.dish.shown}\" isn't on the menu"
+      )
+      continue
+    }
+
+    expect render(parse(list))
+      == "ENVELOPES\n\n{model_envelopes(steps)}MEALS\n\n{model_totals(steps, menu.dishes())}"
+  }
 }
 
 test "a line that slips to another level is always caught" (
@@ -286,8 +366,7 @@ test "a line that slips to another level is always caught" (
 ) {
   // The first three entries set the indentation, so the slip is reported at its own line.
   steps = steps_of(home, first, [Step.unnamed(:asked, first), Step.guest(first)] + rest)
-  var lines = write_list(steps, style)
-  while first_left_behind(lines) is some((_, comment)) { lines.remove(comment) }
+  var lines = write_clear_list(steps, style)
   var entries = List<Int>()
   for at, line in lines {
     if not Filler.all.any(filler => filler.written == line) { entries.push(at) }
@@ -321,5 +400,5 @@ test "a damaged list gives a report or names one of its lines" (
     return
   }
 
-  expect render(list.households).contains("\nTotal ")
+  expect render(list).contains("\nTotal ")
 }

@@ -1,24 +1,24 @@
 // Lays out the envelopes and the meal totals.
 import unicode
 import ./envelopes
-import ./households { Household }
+import ./households { GuestList, Household }
 import ./meals { Totals }
 
 spec fn envelopes_for(households: [Household]) -> [u8] {
   households.flat_map(household => envelopes.envelope_for(household).join("\n") + "\n\n")
 }
 
-pub fn render(households: [Household]) -> Text {
+pub fn render(list: GuestList) -> Text {
   // Each household has one envelope, and the totals are for those same households.
   claim result
     == "ENVELOPES\n\n"
-      + envelopes_for(households)
+      + envelopes_for(list.households)
       + "MEALS\n\n"
-      + unicode.format_table(meal_rows(households), [:left, :right])
+      + unicode.format_table(meal_rows(list), [:left, :right])
 
   var report = "ENVELOPES\n\n"
-  for household in households { report.add("{envelopes.lines(household).join("\n")}\n\n") }
-  report + "MEALS\n\n" + unicode.format_table(meal_rows(households), [:left, :right])
+  for household in list.households { report.add("{envelopes.lines(household).join("\n")}\n\n") }
+  report + "MEALS\n\n" + unicode.format_table(meal_rows(list), [:left, :right])
 }
 
 spec fn is_row(row: [Text], label: [u8], count: Int) -> Bool {
@@ -26,25 +26,36 @@ spec fn is_row(row: [Text], label: [u8], count: Int) -> Bool {
 }
 
 // Meals are in lower case, so none of them can be mistaken for the last row.
-fn meal_rows(households: [Household]) -> List<List<Text>> {
-  spec owed = meals.meals_owed(households)
+fn meal_rows(list: GuestList) -> List<List<Text>> {
+  spec owed = meals.meals_owed(list.households)
   claim result.size >= 2
   claim is_row(result[result.size - 1], "Total", owed.size)
   claim is_row(result[result.size - 2], "undecided", owed.count(meal => meal == none))
 
-  // Above those, each meal that's owed has one row, in sorted order, and no other meal has any.
+  // Above those, each meal that's listed has a row, and no other meal has any.
   spec meal_names = result[..result.size - 2].map(row => row.first() else "")
-  claim every meal: Text { meal_names.has(meal) == owed.has(meal) }
-  claim every at in 1..meal_names.size { meal_names[at - 1] < meal_names[at] }
+  claim meal_names == listed_meals(list, meals.count(list.households))
+  claim if list.menu is some(dishes) {
+    meal_names == dishes
+  } else {
+    (every meal: Text { meal_names.has(meal) == owed.has(meal) })
+      and every at in 1..meal_names.size { meal_names[at - 1] < meal_names[at] }
+  }
+
   claim every at, name in meal_names { is_row(result[at], name, owed.count(meal => meal == name)) }
 
-  totals = meals.count(households)
-  chosen = chosen_meals(totals)
-  var rows: List<List<Text>> = chosen.map(meal => [meal, "{totals.by_meal[meal]}"])
+  totals = meals.count(list.households)
+  listed = listed_meals(list, totals)
+  var rows: List<List<Text>> = listed.map(meal => [meal, "{totals.by_meal.get(meal) else 0}"])
   rows.push(["undecided", "{totals.by_meal.get(none) else 0}"])
   rows.push(["Total", "{totals.people}"])
-  prove rows[..rows.size - 2].map(row => row.first() else "") == chosen
+  prove rows[..rows.size - 2].map(row => row.first() else "") == listed
   rows
+}
+
+// The menu's dishes, or else the meals that were chosen.
+pub fn listed_meals(list: GuestList, totals: Totals) -> List<Text> {
+  list.menu else chosen_meals(totals)
 }
 
 fn chosen_meals(totals: Totals) -> List<Text> {
