@@ -1,6 +1,7 @@
 // Compares the whole pipeline with a plain model, on lists that are generated and then written out.
 import ./households { parse }
 import ./report { render }
+import ./sheet
 
 table Answer  | written: Str {
   yes         | "yes"
@@ -332,7 +333,43 @@ fn people_lines(lines: [Text]) -> List<Int> {
   numbers
 }
 
-test "with a menu, the report or the refusal matches the model" (
+fn model_section(label: Str, people: [Diner]) -> Text {
+  var text = "{label}: {people.size}\n"
+  for diner in people {
+    text.add("  {diner.name}{diner.choice.note.shown.map(note => " | {note}") else ""}\n")
+  }
+
+  text
+}
+
+fn model_sheet(steps: [Step], listed: [Text]) -> Text {
+  all = diners(steps)
+  var text = ""
+  for dish in listed + ["undecided"] {
+    text.add(
+      model_section(dish, all.filter(diner => diner.is_counted and diner.choice.dish.shown == dish))
+    )
+  }
+
+  text.add("Total: {dishes_served(steps).size}\n\n")
+  text
+    + model_section("Awaited", all.filter(diner => not diner.is_counted))
+    + "At most: {all.size}\n"
+}
+
+test "with no menu, the sheet matches the model" (
+  home: Home,
+  first: Choice,
+  rest: List<Step>,
+  style: Style,
+  editor: Editor,
+) {
+  steps = steps_of(home, first, rest)
+  expect sheet.render(parse(editor.save(write_clear_list(steps, style))))
+    == model_sheet(steps, model_meals(steps))
+}
+
+test "with a menu, the report and the sheet, or else the refusal, match the model" (
   home: Home,
   first: Choice,
   rest: List<Step>,
@@ -353,6 +390,7 @@ test "with a menu, the report or the refusal matches the model" (
 
     expect render(parse(list))
       == "ENVELOPES\n\n{model_envelopes(steps)}MEALS\n\n{model_totals(steps, menu.dishes())}"
+    expect sheet.render(parse(list)) == model_sheet(steps, menu.dishes())
   }
 }
 

@@ -1,0 +1,79 @@
+// Lays out the caterer's sheet: who eats what, and who's still to reply.
+import ./households { GuestList }
+import ./meals
+import ./report
+import ./roll { Person }
+
+// The sheet that FORMAT.md describes. `listed` is the meals that it has, apart from undecided.
+spec fn sheet_for(people: [Person], listed: [Text]) -> [u8] {
+  counted = people.filter(person => person.standing == :counted)
+  awaited = people.filter(person => person.standing == :awaited)
+  listed.flat_map(meal => section_for(meal, counted.filter(person => person.rsvp.meal == meal)))
+    + section_for("undecided", counted.filter(person => person.rsvp.meal == none))
+    + heading_for("Total", counted.size)
+    + "\n"
+    + section_for("Awaited", awaited)
+    + heading_for("At most", counted.size + awaited.size)
+}
+
+spec fn section_for(label: [u8], people: [Person]) -> [u8] {
+  heading_for(label, people.size) + people.flat_map(person => line_for(person))
+}
+
+spec fn heading_for(label: [u8], count: Int) -> [u8] { label + ": " + signed_decimal(count) + "\n" }
+
+spec fn line_for(person: Person) -> [u8] {
+  name = match person.name {
+    :own(own) => own.bytes
+    :guest_of(guest) => "Guest of ".bytes + guest.bytes
+  }
+
+  if person.rsvp.note is some(note) {
+    "  " + name + " | " + note + "\n"
+  } else {
+    "  " + name + "\n"
+  }
+}
+
+pub fn render(list: GuestList) -> Text {
+  claim result == sheet_for(
+    roll.people_in(list.households),
+    report.listed_meals(list, meals.count(list.households)),
+  )
+
+  people = roll.everyone(list.households)
+  counted = people.filter(person => person.standing == :counted)
+  awaited = people.filter(person => person.standing == :awaited)
+  by_meal = counted.group_by(person => person.rsvp.meal)
+
+  var sheet = ""
+  for meal in report.listed_meals(list, meals.count(list.households)) {
+    sheet.add(section(meal, by_meal.get(meal) else []))
+  }
+
+  sheet
+    + section("undecided", by_meal.get(none) else [])
+    + "Total: {counted.size}\n\n"
+    + section("Awaited", awaited)
+    + "At most: {counted.size + awaited.size}\n"
+}
+
+fn section(label: Str, people: [Person]) -> Text {
+  claim result == section_for(label, people)
+
+  var text = "{label}: {people.size}\n"
+  for person in people { text.add(line(person)) }
+  text
+}
+
+fn line(person: Person) -> Text {
+  claim result == line_for(person)
+
+  var text = match person.name {
+    :own(name) => "  {name}"
+    :guest_of(guest) => "  Guest of {guest}"
+  }
+
+  if person.rsvp.note is some(note) { text.add(" | {note}") }
+  text + "\n"
+}
