@@ -96,6 +96,31 @@ followed by `undecided` and the total.
 - An unnamed plus-one is awaited if they aren't counted, and neither they nor their own guest has
   said `no`.
 
+## The caterer's sheet
+With `--caterer`, before or after the list's name, this is printed in place of the envelopes and the
+totals. Mistakes, warnings and exit codes are the same either way.
+
+    fish: 2
+      Ann Lee | No nuts
+      Guest of Ann Lee
+    beef: 0
+    undecided: 1
+      Bob Lee
+    Total: 3
+
+    Awaited: 1
+      Cy Lee | Coeliac
+    At most: 4
+
+- The meals and their order are those of the totals, with or without a menu. The lines for
+  undecided, Total, Awaited and At most always appear, even at 0.
+- Beneath each meal are the people who are counted for it, and beneath Awaited those who are
+  awaited. Each has one line, indented two spaces, in the list's order, with ` | ` and their note if
+  they have one.
+- Each unnamed plus-one is `Guest of` and their own guest's name, even if that repeats a line.
+- At most is Total plus Awaited. However the missing replies come in, the final total is between
+  Total and At most. If they're all `yes`, it's At most.
+
 ## Warnings
 These are pointed out on standard error. They don't stop the run or change the totals.
 

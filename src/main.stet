@@ -1,38 +1,53 @@
-// guestlist FILE
+// guestlist [--caterer] FILE
 //
-// Reads a guest list, and prints its envelopes and meal totals. FORMAT.md describes the list.
+// Reads a guest list, and prints its envelopes and meal totals, or a sheet for the caterer.
+// FORMAT.md describes the list.
 must not panic
 
 import cli
 import io
 import system
-import ./households
+import ./households { GuestList }
 import ./indentation
 import ./lines
 import ./report
+import ./sheet
 import ./warnings
 
 // Prints the envelopes and meal totals for a guest list. FILE can be - for standard input.
-// An optional menu goes first, as "= DISH | DISH". A meal then has to be on it, or be undecided,
-// for anyone who's counted or awaited.
 // Write each household at the margin, as "@ ADDRESS | MORE ADDRESS".
 // Indent each guest beneath it, as "NAME | yes or no | MEAL | NOTE".
 // Indent each plus-one beneath their guest, as "+ NAME | yes or no | MEAL | NOTE".
-// Write ? for a plus-one with no name. A NOTE, such as "No nuts", is optional.
-data Options { file: cli.FileOrDash }
+// Write ? for a plus-one with no name. A NOTE, such as "No nuts", is only shown on the sheet.
+// You may put one menu at the margin above the first household, as "= DISH | DISH".
+// Then every dish has a row, and anyone who's counted or awaited must have a dish or be undecided.
+// A guest or a named plus-one is awaited if they have no reply. An unnamed plus-one is awaited if
+// they aren't counted, and neither they nor their guest has said no.
+// The caterer's sheet lists who's counted for each meal and who's awaited, with their notes.
+// It ends with "At most", which is the total plus those who are awaited.
+data Options {
+  file: cli.FileOrDash,
+  caterer: Bool,  // print the caterer's sheet in place of the envelopes and totals
+}
 
 Options is cli.Cli { file as "FILE" }
 
-// Apart from the help, all that's ever printed is the report for the list that was read.
+// Apart from the help, all that's ever printed is the report or the sheet for the list that was
+// read.
 claim never uses Stdout except [io.write_stdout, cli.read, cli.report]
 
 claim before io.write_stdout(output) {
   io.write_stdout never called and any io.Reader.read_all returned file {
-    households.parse(file) returns list and output == report.render(list)
+    households.parse(file) returns list
+      and (output == report.render(list) or output == sheet.render(list))
   }
 }
 
-fn print_report(file: [u8]) -> u8 {
+fn render(list: GuestList, for_caterer: Bool) -> Text {
+  if for_caterer { sheet.render(list) } else { report.render(list) }
+}
+
+fn print_report(file: [u8], for_caterer: Bool) -> u8 {
   claim if households.parse(file) fails _ { result == 1 and io.write_stdout never called }
 
   // Unclear indentation stops the run, and the message is about the first line that's unclear.
@@ -49,12 +64,13 @@ fn print_report(file: [u8]) -> u8 {
     if io.write_stdout failed _ {
       result == 3
     } else {
-      result == 0 and io.printed() == report.render(list)
+      result == 0
+        and io.printed() == if for_caterer { sheet.render(list) } else { report.render(list) }
     }
   }
 
   list = households.parse(file) catch mistake { return report_error(1, mistake.message()) }
-  io.write_stdout(report.render(list)) catch e {
+  io.write_stdout(render(list, for_caterer)) catch e {
     return report_error(3, "the output is incomplete: {e}")
   }
 
@@ -74,7 +90,11 @@ fn report_error(exit_code: u8, message: Str) -> u8 {
 
 fn main() -> u8 {
   claim after io.Reader.read_all returned file {
-    any print_report(given) returned _ { given == file }
+    any print_report(given, _) returned _ { given == file }
+  }
+
+  claim before print_report(_, for_caterer) {
+    any cli.read<Options> returned given { for_caterer == given.caterer }
   }
 
   claim every print_report returned code { result == code }
@@ -87,5 +107,5 @@ fn main() -> u8 {
     return report_error(2, "{e}")
   }
 
-  print_report(file)
+  print_report(file, options.caterer)
 }

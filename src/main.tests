@@ -82,13 +82,16 @@ test "a missing file or argument exits with 2" with scenarios {
     expect run_command("x")
       == CommandResult { exit_code: 2, stderr: "guestlist: \"x\": no such file or folder\n" }
     expect run_command("").exit_code == 2
+    expect run_command("--caterer x") == run_command("x")
+    expect run_command("--caterer").exit_code == 2
     expect run_command("--help").stdout.contains("@ ADDRESS")
   })
 }
 
 test "output that can't be written exits with 3" with scenarios {
+  arguments = each("guests.txt", "--caterer guests.txt")
   with_tool(() => {
-    process = start_command("guests.txt")
+    process = start_command(arguments)
     process.close_output()
     expect process.wait_for_exit(1m) == 3
   })
@@ -261,6 +264,115 @@ test "the totals have a row for every dish, in the menu's order" with scenarios 
         + "Di Park and Ed Ruiz\n9 Oak Road\n\n"
         + "MEALS\n\nfish       2\nbeef       0\nveg curry  1\nundecided  1\nTotal      4\n",
       stderr: ed_warning,
+    }
+  })
+}
+
+test "--caterer prints the sheet, before or after the list's name" with scenarios {
+  arguments = each("--caterer list.txt", "list.txt --caterer", "--caterer -", "- --caterer")
+  sheet = """
+    fish: 2
+      Ann Lee | No nuts
+      Guest of Ann Lee
+    beef: 0
+    veg curry: 1
+      Ed Ruiz
+    undecided: 1
+      Bob Lee | Halal
+    Total: 4
+
+    Awaited: 1
+      Cy Lee | Coeliac
+    At most: 5
+
+    """
+  scenarios.run(main, autostart: false, files: [("list.txt", list_with_menu)], () => {
+    expect run_command(arguments, input: list_with_menu)
+      == CommandResult { stdout: sheet, stderr: ed_warning }
+  })
+}
+
+test "the sheet has each unnamed plus-one who's counted or awaited" with scenarios {
+  list = """
+    @ 12 Elm Street
+      Ann Lee | yes | fish
+        + ?
+        + Guest2 | yes | beef | No dairy
+        + ? | no
+      Bob Lee | no
+        + ? | yes | beef
+        + ?
+        + Tom Fox
+      Cy Lee | ?
+        + ? | yes | fish
+        + TBC
+        + ? | no
+    """
+  sheet = """
+    beef: 1
+      Guest of Ann Lee | No dairy
+    fish: 1
+      Ann Lee
+    undecided: 0
+    Total: 2
+
+    Awaited: 5
+      Guest of Ann Lee
+      Tom Fox
+      Cy Lee
+      Guest of Cy Lee
+      Guest of Cy Lee
+    At most: 7
+
+    """
+  with_tool(() => {
+    expect run_command("- --caterer", input: list) == CommandResult { stdout: sheet }
+  })
+}
+
+test "a mistake is the same with or without --caterer" with scenarios {
+  (list, message) = each(
+    (
+      "@ 12 Elm Street\n  Ann Lee | yes | fish\n= fish | beef\n@ 9 Oak Road\n  Di Park | yes | beef\n",
+      "line 3: a menu (=) belongs above the first household",
+    ),
+    (
+      "= fish\n@ 12 Elm Street\n  Ann Lee | yes | lamb\n  = beef\n",
+      "line 4: unclear indentation: a menu (=) belongs at the margin, above the first household",
+    ),
+    (
+      "= fish\n= beef\n",
+      "line 2: there's already a menu on line 1. All of the dishes go on that line, split by |",
+    ),
+    (
+      "= fish\n@ 12 Elm Street\n  Ann Lee | yes | lamb\n",
+      "line 3: \"lamb\" isn't on the menu (fish). A note goes in the fourth field",
+    ),
+  )
+
+  with_tool(() => {
+    for arguments in ["-", "--caterer -"] {
+      expect run_command(arguments, input: list)
+        == CommandResult { exit_code: 1, stderr: "guestlist: {message}\n" }
+    }
+  })
+}
+
+test "a yes in the note gets a warning, and its person is still awaited" with scenarios {
+  with_tool(() => {
+    expect run_command("--caterer -", input: "@ 12 Elm Street\n  Ann Lee | | fish | Yes\n")
+      == CommandResult {
+        stdout: "undecided: 0\nTotal: 0\n\nAwaited: 1\n  Ann Lee | Yes\nAt most: 1\n",
+        stderr: "guestlist: line 2: warning: this isn't counted, as the yes is misplaced. Write NAME | REPLY | MEAL\n",
+      }
+  })
+}
+
+test "the help describes notes, the menu and the sheet" with scenarios {
+  with_tool(() => {
+    help = run_command("--help").stdout
+    for words in ["| NOTE", "= DISH", "awaited", "--caterer", "At most"] {
+      expect help.contains(words)
     }
   })
 }
