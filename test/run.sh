@@ -25,6 +25,31 @@ tr 0-9 a-j < guests.txt | "$PROGRAM" - > out 2> err
 test ! -s err
 tail -n 5 out | diff expected -
 
+# Here each household has a dish of its own, so a search of the menu for each person would be slow.
+awk 'BEGIN {
+  printf "="
+  for (n = 1; n <= 100000; n++) printf " dish " n " |"
+  print ""
+  for (n = 1; n <= 100000; n++) {
+    print "@ " n " Elm Street"
+    print "  Ann " n " | yes | Dish " n " | Note " n
+    print "    + ? | | dish " n
+  }
+}' | tr 0-9 a-j > menu.txt
+
+awk 'BEGIN {
+  for (n = 1; n <= 100000; n++) print "dish " n ": ONE\n  Ann " n " | Note " n
+  for (n = 1; n <= 100000; n++) print "  Guest of Ann " n > "awaited"
+}' | tr 0-9 a-j | sed 's/ONE$/1/' > sheet
+printf 'undecided: 0\nTotal: 100000\n\nAwaited: 100000\n' >> sheet
+tr 0-9 a-j < awaited >> sheet
+echo 'At most: 200000' >> sheet
+"$PROGRAM" --caterer menu.txt > out 2> err
+test ! -s err
+cmp sheet out
+"$PROGRAM" menu.txt > out
+test "$(grep -c '^dish [a-j]*  *1$' out)" = 100000
+
 # One slip on the very last line stops the run, with nothing printed.
 echo '   Cy | yes' >> guests.txt
 code=0
