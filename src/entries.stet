@@ -195,6 +195,11 @@ fn read_dishes(line: Line, fields: [Text]) -> List<Text> {
   dishes = fields.map(dish => key(dish))
   var seen = Set<Text>()
   for at, dish in dishes {
+    invariant every other: Text { seen.has(other) == dishes[..at].has(other) }
+    invariant every b in 0..at {
+      every a in 0..b { dishes[a] != dishes[b] }
+    }
+
     if unknown_meals.has(wording(fields[at])) { fail line.mistake(:undecided_dish(fields[at])) }
     if seen.has(dish) { fail line.mistake(:repeated_dish(dish)) }
     seen.add(dish)

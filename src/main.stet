@@ -39,11 +39,13 @@ claim never uses Stdout except [io.write_stdout, cli.read, cli.report]
 claim before io.write_stdout(output) {
   io.write_stdout never called and any io.Reader.read_all returned file {
     households.parse(file) returns list
-      and (output == report.render(list) or output == sheet.render(list))
+      and any render(given, _) returned text { given == list and output == text }
   }
 }
 
 fn render(list: GuestList, for_caterer: Bool) -> Text {
+  claim if for_caterer { result == sheet.render(list) } else { result == report.render(list) }
+
   if for_caterer { sheet.render(list) } else { report.render(list) }
 }
 

@@ -8,12 +8,16 @@ import ./roll { Person }
 spec fn sheet_for(people: [Person], listed: [Text]) -> [u8] {
   counted = people.filter(person => person.standing == :counted)
   awaited = people.filter(person => person.standing == :awaited)
-  listed.flat_map(meal => section_for(meal, counted.filter(person => person.rsvp.meal == meal)))
+  meal_sections_for(counted, listed)
     + section_for("undecided", counted.filter(person => person.rsvp.meal == none))
     + heading_for("Total", counted.size)
     + "\n"
     + section_for("Awaited", awaited)
     + heading_for("At most", counted.size + awaited.size)
+}
+
+spec fn meal_sections_for(counted: [Person], listed: [Text]) -> [u8] {
+  listed.flat_map(meal => section_for(meal, counted.filter(person => person.rsvp.meal == meal)))
 }
 
 spec fn section_for(label: [u8], people: [Person]) -> [u8] {
@@ -45,12 +49,17 @@ pub fn render(list: GuestList) -> Text {
   counted = people.filter(person => person.standing == :counted)
   awaited = people.filter(person => person.standing == :awaited)
   by_meal = counted.group_by(person => person.rsvp.meal)
+  listed = report.listed_meals(list, meals.count(list.households))
 
   var sheet = ""
-  for meal in report.listed_meals(list, meals.count(list.households)) {
+  for at, meal in listed {
+    invariant sheet == meal_sections_for(counted, listed[..at])
+
+    prove (by_meal.get(meal) else []) == counted.filter(person => person.rsvp.meal == meal)
     sheet.add(section(meal, by_meal.get(meal) else []))
   }
 
+  prove (by_meal.get(none) else []) == counted.filter(person => person.rsvp.meal == none)
   sheet
     + section("undecided", by_meal.get(none) else [])
     + "Total: {counted.size}\n\n"
