@@ -83,6 +83,12 @@ spec fn is_valid_menu(dishes: [Text]) -> Bool {
     }
 }
 
+pub spec fn all_differ(names: [Text]) -> Bool {
+  every b in 0..names.size {
+    every a in 0..b { names[a] != names[b] }
+  }
+}
+
 pub fn read(line: Line) -> Entry {
   claim if succeeds { (result is :menu(_)) == (line.kind == :menu) }
   claim if succeeds { (result is :household(_)) == (line.kind == :household) }
@@ -100,6 +106,7 @@ pub fn read(line: Line) -> Entry {
 
   claim if succeeds and result is :menu(dishes) {
     dishes == written.filter(field => not is_blank(field)).map(dish => key(dish))
+      and all_differ(dishes)
   }
 
   claim if succeeds and result is :household(address) {
@@ -188,7 +195,9 @@ fn begins_with_number(name: Str) -> Bool {
 
 fn read_dishes(line: Line, fields: [Text]) -> List<Text> {
   claim succeeds == is_valid_menu(fields)
-  claim if succeeds { result == fields.map(dish => key(dish)) }
+  claim if succeeds {
+    result == fields.map(dish => key(dish)) and all_differ(result)
+  }
 
   if fields.any(field => field.has('#')) { fail line.mistake(:trailing_comment) }
   if fields.is_empty() { fail line.mistake(:empty_menu) }
@@ -196,9 +205,7 @@ fn read_dishes(line: Line, fields: [Text]) -> List<Text> {
   var seen = Set<Text>()
   for at, dish in dishes {
     invariant every other: Text { seen.has(other) == dishes[..at].has(other) }
-    invariant every b in 0..at {
-      every a in 0..b { dishes[a] != dishes[b] }
-    }
+    invariant all_differ(dishes[..at])
 
     if unknown_meals.has(wording(fields[at])) { fail line.mistake(:undecided_dish(fields[at])) }
     if seen.has(dish) { fail line.mistake(:repeated_dish(dish)) }

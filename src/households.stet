@@ -48,6 +48,8 @@ fn read_lines(file: [u8]) -> GuestList {
       and every at, line in list { written_out(result)[at] == entries.read(line) }
   }
 
+  claim if succeeds and result.menu is some(dishes) { entries.all_differ(dishes) }
+
   list = lines.split(file)
   indentation.check(list)
   refuse_misplaced_menus(list)

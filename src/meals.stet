@@ -23,7 +23,7 @@ pub spec fn meals_owed(households: [Household]) -> [Text?] {
   households.flat_map(household => household.parties.flat_map(party => meals_owed_to(party)))
 }
 
-spec fn meals_owed_to(party: Party) -> [Text?] {
+pub spec fn meals_owed_to(party: Party) -> [Text?] {
   coming = party.plus_ones.filter(plus_one => plus_one.rsvp.reply == :accepted)
   if party.guest.rsvp.reply == :accepted {
     [party.guest.rsvp.meal] + coming.map(plus_one => plus_one.rsvp.meal)

@@ -1,5 +1,6 @@
 // Lays out the envelopes and the meal totals.
 import unicode
+import ./entries
 import ./envelopes
 import ./households { GuestList, Household }
 import ./meals { Totals }
@@ -61,6 +62,7 @@ pub fn listed_meals(list: GuestList, totals: Totals) -> List<Text> {
 fn chosen_meals(totals: Totals) -> List<Text> {
   claim every meal: Text { result.has(meal) == totals.by_meal.has(meal) }
   claim every at in 1..result.size { result[at - 1] < result[at] }
+  claim entries.all_differ(result)
 
   // A Map's keys all differ, so sorting them leaves no ties.
   var chosen = totals.by_meal.keys().filter_map(meal => meal)

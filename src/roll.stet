@@ -81,3 +81,41 @@ fn plus_one_standing(plus_one: PlusOne, guest: Guest) -> Standing {
     :awaited
   }
 }
+
+// Those who are counted here are the ones in the meal totals, with the same meals.
+pub proof fn counts_as_the_totals_do(households: [Household]) {
+  claim meals_of_counted(people_in(households)) == meals.meals_owed(households)
+
+  if households.last() is some(last) {
+    counts_as_the_totals_do(households[..households.size - 1])
+    counts_parties_as_the_totals_do(last.parties)
+  }
+}
+
+pub spec fn meals_of_counted(people: [Person]) -> [Text?] {
+  people.filter(person => person.standing == :counted).map(person => person.rsvp.meal)
+}
+
+proof fn counts_parties_as_the_totals_do(parties: [Party]) {
+  claim meals_of_counted(parties.flat_map(party => people_of(party)))
+    == parties.flat_map(party => meals.meals_owed_to(party))
+
+  if parties.last() is some(last) {
+    counts_parties_as_the_totals_do(parties[..parties.size - 1])
+    counts_party_as_the_totals_do(last)
+  }
+}
+
+proof fn counts_party_as_the_totals_do(party: Party) {
+  claim meals_of_counted(people_of(party)) == meals.meals_owed_to(party)
+  decreases party.plus_ones.size
+
+  if party.plus_ones.last() is some(last) {
+    fewer = Party { guest: party.guest, plus_ones: party.plus_ones[..party.plus_ones.size - 1] }
+    counts_party_as_the_totals_do(fewer)
+    prove party.plus_ones == fewer.plus_ones + [last]
+    prove people_of(party) == people_of(fewer) + [companion(last, party.guest)]
+    prove meals.meals_owed_to(party)
+      == meals.meals_owed_to(fewer) + meals_of_counted([companion(last, party.guest)])
+  }
+}

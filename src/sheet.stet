@@ -1,6 +1,8 @@
 // Lays out the caterer's sheet: who eats what, and who's still to reply.
-import ./households { GuestList }
+import ./entries
+import ./households { GuestList, Household }
 import ./meals
+import ./menu
 import ./report
 import ./roll { Person }
 
@@ -85,4 +87,47 @@ fn line(person: Person) -> Text {
 
   if person.rsvp.note is some(note) { text.add(" | {note}") }
   text + "\n"
+}
+
+// The numbers on the sheet are those in the ordinary totals.
+pub proof fn agrees_with_the_totals(households: [Household], meal: Text?) {
+  spec counted = roll.people_in(households).filter(person => person.standing == :counted)
+  claim counted.size == meals.count(households).people
+  claim counted.filter(person => person.rsvp.meal == meal).size
+    == (meals.count(households).by_meal.get(meal) else 0)
+
+  roll.counts_as_the_totals_do(households)
+  counts_meals(counted, meal)
+}
+
+proof fn counts_meals(people: [Person], meal: Text?) {
+  claim people.filter(person => person.rsvp.meal == meal).size
+    == people.map(person => person.rsvp.meal).count(owed => owed == meal)
+
+  if people.size > 0 { counts_meals(people[..people.size - 1], meal) }
+}
+
+// Whatever a counted person chose has exactly one heading, so they're neither left off the sheet
+// nor cooked for twice.
+pub proof fn has_one_place_for(person: Person, meal: Text, file: [u8], list: GuestList) {
+  require households.parse(file) returns parsed and parsed == list
+  require roll.people_in(list.households).has(person)
+  require person.standing == :counted, person.rsvp.meal == meal
+  claim report.listed_meals(list, meals.count(list.households)).count(listed => listed == meal) == 1
+
+  roll.counts_as_the_totals_do(list.households)
+  counted = roll.people_in(list.households).filter(other => other.standing == :counted)
+  prove counted.has(person)
+  prove meals.meals_owed(list.households).has(meal)
+  names = report.listed_meals(list, meals.count(list.households))
+  prove names.has(meal)
+  prove entries.all_differ(names)
+  occurs_once(names, meal)
+}
+
+proof fn occurs_once(names: [Text], meal: Text) {
+  require entries.all_differ(names)
+  claim names.count(listed => listed == meal) == if names.has(meal) { 1 } else { 0 }
+
+  if names.size > 0 { occurs_once(names[..names.size - 1], meal) }
 }
