@@ -394,6 +394,48 @@ test "with a menu, the report and the sheet, or else the refusal, match the mode
   }
 }
 
+// Gives each missing reply the next of `answers`, or yes once they've run out.
+fn with_replies(steps: [Step], answers: [Answer]) -> List<Step> {
+  var later = copy steps, rest = copy answers
+  for edit step in later {
+    match edit step {
+      :household(_, choice)
+        | :guest(choice)
+        | :named(choice)
+        | :unnamed(_, choice) => if choice.answer is :blank | :asked {
+          choice.answer = rest.pop() else Answer.yes
+        }
+    }
+  }
+
+  later
+}
+
+fn number_on_sheet(label: Str, steps: [Step]) -> Int {
+  printed = sheet.render(parse(write_clear_list(steps, :two_spaces).join("\n")))
+  for line in printed.lines() {
+    if line.strip_prefix("{label}: ") is some(number) {
+      return number.to_int() else panic("not a number")
+    }
+  }
+
+  panic("the sheet has no {label}")
+}
+
+test "the final total is between Total and At most, and is At most if all say yes" (
+  home: Home,
+  first: Choice,
+  rest: List<Step>,
+  answers: List<Answer>,
+) {
+  steps = steps_of(home, first, rest)
+  at_most = number_on_sheet("At most", steps)
+  expect number_on_sheet("Total", steps)
+    <= number_on_sheet("Total", with_replies(steps, answers))
+    <= at_most
+  expect number_on_sheet("Total", with_replies(steps, [])) == at_most
+}
+
 test "a line that slips to another level is always caught" (
   home: Home,
   first: Choice,

@@ -1,4 +1,6 @@
 // Lists everyone who's invited, and decides whether they're counted, awaited or not coming.
+part late_replies
+
 import ./entries { Guest, PlusOne, Reply, Rsvp }
 import ./households { Household, Party }
 import ./meals
