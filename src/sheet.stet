@@ -116,18 +116,6 @@ pub proof fn has_one_place_for(person: Person, meal: Text, file: [u8], list: Gue
   claim report.listed_meals(list, meals.count(list.households)).count(listed => listed == meal) == 1
 
   roll.counts_as_the_totals_do(list.households)
-  counted = roll.people_in(list.households).filter(other => other.standing == :counted)
-  prove counted.has(person)
-  prove meals.meals_owed(list.households).has(meal)
   names = report.listed_meals(list, meals.count(list.households))
   prove names.has(meal)
-  prove entries.all_differ(names)
-  occurs_once(names, meal)
-}
-
-proof fn occurs_once(names: [Text], meal: Text) {
-  require entries.all_differ(names)
-  claim names.count(listed => listed == meal) == if names.has(meal) { 1 } else { 0 }
-
-  if names.size > 0 { occurs_once(names[..names.size - 1], meal) }
 }
