@@ -6,6 +6,7 @@ caterer. An unnamed plus-one is counted only if they're coming and their own gue
     stet build
     tmp/main example.txt
     tmp/main - < example.txt
+    tmp/main --caterer example.txt
 
 Households are at the margin, with guests beneath them and plus-ones beneath their guest.
 [FORMAT.md](FORMAT.md) specifies the list, and how names are joined on envelopes. This list:
@@ -31,6 +32,31 @@ gives this, with no beef, because Cara has declined:
     undecided  1
     Total      2
 
+A person may have a note in a fourth field, and the list may begin with a menu. Then every dish has
+a row in the totals, and any other meal stops the run, if its person is counted or awaited.
+`--caterer` prints a sheet in place of the envelopes and totals. This list:
+
+    = fish | beef
+    @ 12 Elm Street
+      Ann Lee | yes | fish | No nuts
+        + ? | yes | fish
+      Bob Lee | yes
+      Cy Lee | | beef | Coeliac
+
+gives this sheet, whose last line is the total if every missing reply is yes:
+
+    fish: 2
+      Ann Lee | No nuts
+      Guest of Ann Lee
+    beef: 0
+    undecided: 1
+      Bob Lee
+    Total: 3
+
+    Awaited: 1
+      Cy Lee | Coeliac
+    At most: 4
+
 If you comment out a guest or a household, comment out the people beneath them too. Anyone who's
 left behind counts as unclear indentation, and so does a plus-one with an ordinary comment between
 them and their guest.
@@ -48,20 +74,23 @@ written with 3. Warnings, such as for a name that's listed twice, go to standard
   with no digit isn't noticed.
 
 ## What's proved
-These hold for every file, and join up from the bytes that were read to the report that's printed.
+These hold for every file, and join up from the bytes that were read to the report or the sheet
+that's printed.
 
 **Reading the list**
-- A list is accepted exactly when it follows FORMAT.md's rules for lines, indentation, comments and
-  fields.
-- Nobody is lost, repeated or moved. Every line that isn't blank or a comment becomes one household
-  or person, under the nearest household or guest above it.
+- A list is accepted exactly when it follows FORMAT.md's rules for lines, indentation, comments,
+  fields and the menu.
+- Nobody is lost, repeated or moved. Every line that isn't blank or a comment becomes the menu, or
+  one household or person, under the nearest household or guest above it.
 - Whichever lines you comment out, either the list is refused, or each guest who remains has the
   same household above them as before, and each plus-one the same guest.
-- Addresses, names, replies and meals come from their own fields. Only `yes` accepts, and only
-  FORMAT.md's placeholders make a plus-one unnamed or a meal undecided.
+- Dishes, addresses, names, replies, meals and notes come from their own fields. Only `yes` accepts,
+  and only FORMAT.md's placeholders make a plus-one unnamed or a meal undecided.
 - Unclear indentation stops the run, and the message has the number of the first line that's
   unclear. Only a control character or text that isn't UTF-8 is reported ahead of it. In a list
-  that's accepted, no two kinds of line share an indentation.
+  that's accepted, no two kinds of line share an indentation, apart from the menu and households.
+- With a menu, a list with no other mistake is refused exactly when someone who's counted or awaited
+  has chosen a meal that isn't on it. The mistake has the line of the first of them.
 
 **Envelopes**
 - Each household gets one, in the list's order, with its own address and worded as FORMAT.md says.
@@ -73,14 +102,23 @@ These hold for every file, and join up from the bytes that were read to the repo
   accepted. Guests and named plus-ones are counted exactly when they've accepted.
 - Each of those people is counted once, under their meal or as undecided, and the meals add up to
   the total.
-- The table has one row with the right count for each meal that they chose, in sorted order, then
-  undecided and the total, and no other rows.
+- The table has one row with the right count for each dish, in the menu's order, then undecided and
+  the total, and no other rows. With no menu, the meals that they chose take the dishes' place, in
+  sorted order.
+
+**The caterer's sheet**
+- It's worded as FORMAT.md says, with the table's meals in the table's order, and with just the
+  people whom FORMAT.md calls awaited beneath Awaited.
+- Everyone who's counted is on it exactly once, under their own meal and with their own note, and
+  nobody else is under a meal. Each meal's number, and the total, are the same as in the table.
+- However the missing replies come in, the final total is between Total and At most. If they're all
+  yes, it's exactly At most.
 
 **The command**
-- A valid list's report is printed whole and the run exits with 0, or else the write failed and it
-  exits with 3.
+- A valid list's report, or its sheet with `--caterer`, is printed whole and the run exits with 0,
+  or else the write failed and it exits with 3.
 - A list that's refused exits with 1, and nothing goes to standard output. Apart from what the
-  argument parser prints, such as the help, nothing but the report ever does.
+  argument parser prints, such as the help, nothing but the report or the sheet ever does.
 - No list makes it panic. That doesn't cover running out of memory.
 
 ## What's only tested
@@ -93,8 +131,8 @@ The proofs take the first three as given, so a slip there wouldn't fail a proof.
 - Turning the table's rows into lined-up text, which a library does.
 - Reading the arguments, and opening the file that they name.
 - The wording of messages, including which comment they name, that they reach standard error, and
-  the line number of any mistake other than unclear indentation.
+  the line number of any mistake other than unclear indentation or a meal that isn't on the menu.
 - Warnings.
 
-The tests also compare the whole report with a plain model on generated lists, and run the built
-program on 100,000 households. No rule relies on a check at run time.
+The tests also compare the whole report and the sheet with a plain model on generated lists, and run
+the built program on 100,000 households and 100,000 dishes. No rule relies on a check at run time.
