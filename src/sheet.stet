@@ -2,7 +2,6 @@
 import ./entries
 import ./households { GuestList, Household }
 import ./meals
-import ./menu
 import ./report
 import ./roll { Person }
 
