@@ -1,11 +1,15 @@
 # Notes
 
 ## Open questions about the spec
-None.
+- The ticket for a household's reply says that under a yes, everyone with a blank reply is counted.
+  SPEC.md counts an unnamed plus-one only if their own guest has accepted, which is rule 1 below, so
+  that wins. Under `@ yes`, an unnamed plus-one isn't counted if their guest wrote `no`, and is
+  awaited if their guest wrote `?`. Is that what's wanted?
 
 ## Rules that must always hold
 1. An unnamed plus-one, however written among FORMAT.md's words, gets a meal only if they're marked
-   as coming and their own guest has accepted, whatever the rest of the household said.
+   as coming and their own guest has accepted, whatever the rest of the household said. A
+   household's yes is the yes of either of them only if that person's own reply is blank or left out.
 2. Everyone who's attending is in the totals exactly once, under the meal that they chose, or under
    "undecided" if they chose none. Nobody else is in the totals.
 3. Nobody is lost, or put in the wrong household or with the wrong guest.
@@ -21,9 +25,13 @@ None.
    they're all yes, it's exactly At most.
 9. A note never changes a count or an envelope.
 10. With a menu, nobody who's counted or awaited has a meal that isn't on it, or else the run stops.
+11. A household's reply never replaces a `yes`, `no` or `?` on a person's own line, and never reaches
+    anyone in another household.
+12. A household's reply never changes an envelope.
 
 ## Other rules
-- A named plus-one counts on their own yes, with a warning if their guest hasn't accepted.
+- A named plus-one counts on their own yes or the one they take from their household, with a warning
+  if their guest hasn't accepted.
 - A name that's listed twice is two people, with a warning.
 - Replies don't change an envelope.
 - "The Lees" is one person, with no warning.
@@ -36,3 +44,5 @@ None.
   an empty household or a mistake in a field. A menu's dishes take their turn among the fields.
 - The message about a meal that isn't on the menu shows the meal and the dishes as the totals do, in
   lower case.
+- A blank first field on a household's line is still its first, so the yes in `@ | yes` is address.
+- A household's line gets one warning, however many of its later fields are `yes` or `no`.
