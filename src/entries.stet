@@ -1,4 +1,5 @@
-// Reads what one line says: the dishes, an address, or a person's name, reply, meal and note.
+// Reads what one line says: the dishes, a household's reply and address, or a person's name, reply,
+// meal and note.
 import unicode
 import ./lines { Line }
 
@@ -13,7 +14,7 @@ pub data PlusOne { line_number: Int, name: Text?, rsvp: Rsvp }
 // Dishes are in the same form as meals.
 pub type Entry =
   | menu(dishes: List<Text>)
-  | household(address: List<Text>)
+  | household(line_number: Int, reply: Reply, address: List<Text>)
   | guest(Guest)
   | plus_one(PlusOne)
 
@@ -91,7 +92,7 @@ pub spec fn all_differ(names: [Text]) -> Bool {
 
 pub fn read(line: Line) -> Entry {
   claim if succeeds { (result is :menu(_)) == (line.kind == :menu) }
-  claim if succeeds { (result is :household(_)) == (line.kind == :household) }
+  claim if succeeds { (result is :household(_, _, _)) == (line.kind == :household) }
   claim if succeeds { (result is :guest(_)) == (line.kind == :guest) }
 
   spec written = fields_of(line)
@@ -109,8 +110,15 @@ pub fn read(line: Line) -> Entry {
       and all_differ(dishes)
   }
 
-  claim if succeeds and result is :household(address) {
-    address == written.filter(field => not is_blank(field))
+  claim if succeeds and result is :household(line_number, reply, address) {
+    line_number == line.number
+      and (reply == :accepted) == (key(written[0]) == "yes")
+      and (reply == :declined) == (key(written[0]) == "no")
+      and if key(written[0]) is "yes" | "no" {
+        address == written[1..].filter(field => not is_blank(field))
+      } else {
+        address == written.filter(field => not is_blank(field))
+      }
   }
 
   claim if succeeds and result is :guest(guest) {
@@ -132,7 +140,11 @@ pub fn read(line: Line) -> Entry {
   fields = fields_of(line)
   match line.kind {
     :menu => :menu(read_dishes(line, fields.filter(field => not is_blank(field))))
-    :household => :household(fields.filter(field => not is_blank(field)))
+    :household => {
+      reply = household_reply(fields[0])
+      address = if reply == :awaited { fields[..] } else { fields[1..] }
+      :household(line.number, reply, address.filter(field => not is_blank(field)))
+    }
     :guest => {
       name = read_name(line, fields[0]) else fail line.mistake(:unnamed_guest)
       :guest(Guest { line_number: line.number, name, rsvp: read_rsvp(line, fields[1..]) })
@@ -214,6 +226,9 @@ fn read_dishes(line: Line, fields: [Text]) -> List<Text> {
 
   dishes
 }
+
+// Only yes and no are a household's reply. Any other field is address, and leaves it awaited.
+fn household_reply(field: Str) -> Reply { reply_for(key(field)) else :awaited }
 
 fn read_name(line: Line, name: Str) -> Text? {
   if name.has('#') { fail line.mistake(:trailing_comment) }

@@ -18,13 +18,39 @@ fn refusal(line: Str) -> Text {
 }
 
 test "an address has a line for each field that isn't blank" {
-  expect entry("@ 12  Elm St #4 || Salem, OR |") == :household(["12 Elm St #4", "Salem, OR"])
-  expect entry("@") == :household([])
+  expect entry("@ 12  Elm St #4 || Salem, OR |")
+    == :household(1, :awaited, ["12 Elm St #4", "Salem, OR"])
+  expect entry("@") == :household(1, :awaited, [])
 }
 
 test "an address line that shows nothing is blank" {
-  expect entry("@ \u{200b}") == :household([])
-  expect entry("@ Elm St | \u{feff} \u{200b} | Salem") == :household(["Elm St", "Salem"])
+  expect entry("@ \u{200b}") == :household(1, :awaited, [])
+  expect entry("@ Elm St | \u{feff} \u{200b} | Salem")
+    == :household(1, :awaited, ["Elm St", "Salem"])
+}
+
+test "a household's first field is its reply if it's yes or no, in any case" {
+  (word, reply) = each(
+    ("yes", Reply.accepted),
+    (" YES\t", Reply.accepted),
+    (" \u{200b}Yes", Reply.accepted),
+    (" no", Reply.declined),
+    (" No ", Reply.declined),
+  )
+
+  expect entry("@{word}") == :household(1, reply, [])
+  expect entry("@{word}| Elm St || Salem") == :household(1, reply, ["Elm St", "Salem"])
+}
+
+test "any other first field is address" {
+  first = each("No. 10 Mill Lane", "?", "No.", "yes!", "yes no", "Yes Road", "Nome")
+  expect entry("@ {first} | Salem") == :household(1, :awaited, [first, "Salem"])
+}
+
+test "a later yes or no is address, even after a blank field" {
+  expect entry("@ Elm St | Yes") == :household(1, :awaited, ["Elm St", "Yes"])
+  expect entry("@ {each("", "\u{200b}")} | yes") == :household(1, :awaited, ["yes"])
+  expect entry("@ yes | no") == :household(1, :accepted, ["no"])
 }
 
 test "a menu has a dish for each field that isn't blank, spelled as a meal is" {

@@ -22,4 +22,11 @@ test "replies don't change an envelope" {
     == "Ann and Guest / Elm St"
 }
 
+test "a household's reply doesn't change its envelope" {
+  reply = each("yes", "NO")
+  expect envelope("@ {reply} | Elm St | Salem\n  Ann\n    +\n  Bob | no")
+    == "Ann and Guest / Bob / Elm St / Salem"
+  expect envelope("@ {reply}\n  Ann") == "Ann / [address needed]"
+}
+
 test "a missing address is marked" { expect envelope("@\n  Ann") == "Ann / [address needed]" }

@@ -1,5 +1,5 @@
 // Puts each guest in their household, and each plus-one with their guest.
-import ./entries { Entry, Guest, PlusOne }
+import ./entries { Entry, Guest, PlusOne, Reply }
 import ./indentation
 import ./lines { Line }
 import ./menu
@@ -8,7 +8,7 @@ import ./mistakes { Mistake }
 // A guest, and the companions that they may bring.
 pub data Party { guest: Guest, plus_ones: List<PlusOne> }
 
-pub data Household { address: List<Text>, parties: List<Party> }
+pub data Household { line_number: Int, reply: Reply, address: List<Text>, parties: List<Party> }
 
 pub data GuestList { menu: List<Text>?, households: List<Household> }
 
@@ -114,7 +114,8 @@ spec fn menu_written_out(offered: List<Text>?) -> [Entry] {
 
 spec fn households_written_out(households: [Household]) -> [Entry] {
   households.flat_map(
-    household => [Entry.household(household.address)] + parties_written_out(household.parties)
+    household => [Entry.household(household.line_number, household.reply, household.address)]
+      + parties_written_out(household.parties)
   )
 }
 
@@ -130,7 +131,7 @@ spec fn has_place_for_everyone(list: [Entry]) -> Bool {
   every at, entry in list {
     match entry {
       :menu(_) => at == 0
-      :household(_) => true
+      :household(_, _, _) => true
       :guest(_) => at > 0 and list[at - 1] is not :menu(_)
       :plus_one(_) => at > 0 and list[at - 1] is :guest(_) | :plus_one(_)
     }
@@ -154,7 +155,8 @@ fn nest(list: [Entry]) -> GuestList {
 
     match entry {
       :menu(dishes) => offered = dishes
-      :household(address) => households.push(Household { address, parties: [] })
+      :household(line_number, reply, address) =>
+        households.push(Household { line_number, reply, address, parties: [] })
       :guest(guest) => {
         edit household = households.last() else panic("a guest has no household")
         household.parties.push(Party { guest, plus_ones: [] })
