@@ -5,8 +5,9 @@ import ./lines { Line }
 
 pub type Reply = accepted | declined | awaited
 
-// `meal` is in the form that `key` gives, and is none until a meal is chosen.
-pub data Rsvp { reply: Reply, meal: Text?, note: Text? = none }
+// `meal` is in the form that `key` gives, and is none until a meal is chosen. Someone whose own
+// reply is blank or left out follows their household, and `households.parse` gives them its reply.
+pub data Rsvp { reply: Reply, meal: Text?, note: Text? = none, follows_household: Bool = false }
 
 pub data Guest { line_number: Int, name: Text, rsvp: Rsvp }
 pub data PlusOne { line_number: Int, name: Text?, rsvp: Rsvp }
@@ -68,6 +69,7 @@ spec fn is_rsvp_in(rsvp: Rsvp, fields: [Text]) -> Bool {
   note = fields.get(2) else ""
   (rsvp.reply == :accepted) == (reply == "yes")
     and (rsvp.reply == :declined) == (reply == "no")
+    and rsvp.follows_household == (reply == "")
     and (if is_blank(note) { rsvp.note is none } else { rsvp.note is some(kept) and kept == note })
     and if is_undecided(wording(meal)) {
       rsvp.meal is none
@@ -254,13 +256,15 @@ fn read_rsvp(line: Line, fields: [Text]) -> Rsvp {
   if fields.any(field => field.has('#')) { fail line.mistake(:trailing_comment) }
   if fields.size > 3 { fail line.mistake(:too_many_fields) }
   written_reply = fields.get(0) else ""
-  reply = reply_for(key(written_reply)) else fail line.mistake(:unknown_reply(written_reply))
+  reply_key = key(written_reply)
+  reply = reply_for(reply_key) else fail line.mistake(:unknown_reply(written_reply))
   meal = fields.get(1) else ""
   note = fields.get(2) else ""
   Rsvp {
     reply,
     meal: if unknown_meals.has(wording(meal)) { none } else { key(meal) },
     note: if is_blank(note) { none } else { note },
+    follows_household: reply_key.is_empty(),
   }
 }
 

@@ -78,10 +78,11 @@ test "a person has a name, a reply and a meal" {
 }
 
 test "the reply and the meal can be left out" {
-  expect rsvp_of(each("Ann", "Ann |", "Ann | |", "Ann | ? | ?"))
-    == Rsvp { reply: :awaited, meal: none }
+  expect rsvp_of(each("Ann", "Ann |", "Ann | |"))
+    == Rsvp { reply: :awaited, meal: none, follows_household: true }
+  expect rsvp_of("Ann | ? | ?") == Rsvp { reply: :awaited, meal: none }
   expect rsvp_of("Ann | no") == Rsvp { reply: :declined, meal: none }
-  expect rsvp_of("Ann | | fish") == Rsvp { reply: :awaited, meal: "fish" }
+  expect rsvp_of("Ann | | fish") == Rsvp { reply: :awaited, meal: "fish", follows_household: true }
 }
 
 test "a note keeps its case, and has its spaces evened out" {
@@ -94,7 +95,8 @@ test "a note keeps its case, and has its spaces evened out" {
 test "only a blank note is no note" {
   expect rsvp_of("Ann | yes | fish |{each("", " \t", " \u{200b}")}").note is none
   note = each("-", "?", "TBC")
-  expect rsvp_of("Ann ||| {note}") == Rsvp { reply: :awaited, meal: none, note }
+  expect rsvp_of("Ann ||| {note}")
+    == Rsvp { reply: :awaited, meal: none, note, follows_household: true }
 }
 
 test "a placeholder isn't a meal" {

@@ -1,5 +1,6 @@
 // Puts each guest in their household, and each plus-one with their guest.
 import ./entries { Entry, Guest, PlusOne, Reply }
+import ./household_replies
 import ./indentation
 import ./lines { Line }
 import ./menu
@@ -14,14 +15,17 @@ pub data GuestList { menu: List<Text>?, households: List<Household> }
 
 // Meals are held to the menu only once the list has no other mistake.
 pub fn parse(file: [u8]) -> GuestList {
-  claim succeeds == (read_lines(file) returns list and menu.is_kept(list))
-  claim if succeeds { result == read_lines(file) }
+  claim succeeds
+    == (read_lines(file) returns list and menu.is_kept(household_replies.pass_down(list)))
+  claim if succeeds { result == household_replies.pass_down(read_lines(file)) }
   claim if read_lines(file) fails other { fails mistake and mistake == other }
-  claim if read_lines(file) returns list and not menu.is_kept(list) {
+  claim if read_lines(file) returns written
+      and household_replies.pass_down(written) returns list
+      and not menu.is_kept(list) {
     fails Mistake { line_number, .. } and menu.is_first_off_menu(line_number, list)
   }
 
-  list = read_lines(file)
+  list = household_replies.pass_down(read_lines(file))
   menu.check(list)
   list
 }

@@ -376,3 +376,88 @@ test "the help describes notes, the menu and the sheet" with scenarios {
     }
   })
 }
+
+test "a household's yes counts everyone there who has no reply of their own" with scenarios {
+  list = """
+    @ yes | 12 Elm Street | Salem, OR 97301
+      Ann Lee | | fish
+      Bob Lee
+      Cy Lee | no
+    @ 4 Oak Road
+      Di Park | | beef
+    """
+  with_tool(() => {
+    expect run_command("-", input: list) == CommandResult {
+      stdout: "ENVELOPES\n\nAnn Lee, Bob Lee and Cy Lee\n12 Elm Street\nSalem, OR 97301\n\n"
+        + "Di Park\n4 Oak Road\n\nMEALS\n\nfish       1\nundecided  1\nTotal      2\n",
+    }
+  })
+}
+
+test "under a household's yes, someone with a ? is still awaited" with scenarios {
+  list = """
+    = fish | beef
+    @ YES | 12 Elm Street
+      Ann Lee | | fish | No nuts
+      Bob Lee | ? | beef
+      Cy Lee
+    @ 4 Oak Road
+      Di Park
+    """
+  with_tool(() => {
+    expect run_command("--caterer -", input: list) == CommandResult {
+      stdout: "fish: 1\n  Ann Lee | No nuts\nbeef: 0\nundecided: 1\n  Cy Lee\nTotal: 2\n\n"
+        + "Awaited: 2\n  Bob Lee\n  Di Park\nAt most: 4\n",
+    }
+  })
+}
+
+test "under a household's no, only a person's own reply puts them on the sheet" with scenarios {
+  list = """
+    = fish | beef
+    @ No | 12 Elm Street
+      Ann Lee | | lamb
+        + ?
+      Bob Lee | yes | beef
+      Cy Lee | ?
+    """
+  with_tool(() => {
+    expect run_command("- --caterer", input: list) == CommandResult {
+      stdout: "fish: 0\nbeef: 1\n  Bob Lee\nundecided: 0\nTotal: 1\n\n"
+        + "Awaited: 1\n  Cy Lee\nAt most: 2\n",
+    }
+  })
+}
+
+test "plus-ones take a household's yes, which isn't an address" with scenarios {
+  list = """
+    @ yes
+      Di Park | | beef
+        + Ed Ruiz | | fish
+      Flo Park | yes
+        + ? | | fish
+        + ? | no | beef
+    """
+  with_tool(() => {
+    expect run_command("-", input: list) == CommandResult {
+      stdout: "ENVELOPES\n\nDi Park and Ed Ruiz\nFlo Park and 2 Guests\n[address needed]\n\n"
+        + "MEALS\n\nbeef       1\nfish       2\nundecided  1\nTotal      4\n",
+    }
+  })
+}
+
+test "a household's reply decides whose meal is held to the menu" with scenarios {
+  list = """
+    = fish | beef
+    @ no | 4 Oak Road
+      Di Park | | lamb
+    @ yes | 12 Elm Street
+      Ann Lee | | fsh
+    """
+  with_tool(() => {
+    expect run_command("-", input: list) == CommandResult {
+      exit_code: 1,
+      stderr: "guestlist: line 5: \"fsh\" isn't on the menu (fish | beef). A note goes in the fourth field\n",
+    }
+  })
+}

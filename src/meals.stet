@@ -5,7 +5,7 @@ import ./households { Household, Party }
 // `people` counts everyone who's attending. In `by_meal`, none stands for undecided.
 pub data Totals { people: Int, by_meal: Map<Text?, Int> }
 
-// A plus-one is judged by their own reply and their own guest's, and never by the household's.
+// A plus-one is judged by their reply and their own guest's, and never by anyone else's.
 pub fn is_attending(plus_one: PlusOne, guest: Guest) -> Bool {
   // No meal is ordered for someone who isn't marked as coming, or for a stranger with no guest.
   claim if plus_one.rsvp.reply != :accepted { not result }

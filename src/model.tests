@@ -86,6 +86,13 @@ table Separator | written: Str {
   tabbed        | "\t|  "
 }
 
+// A household's reply.
+table Card    | written: Str | answer: Answer {
+  yes         | " yes"       | :yes
+  shouted_yes | "YES"        | :yes
+  no          | " No"        | :no
+}
+
 type Address = one_line | two_lines | missing
 
 data Choice {
@@ -97,7 +104,7 @@ data Choice {
   above: Filler,
 }
 
-data Home { address: Address, above: Filler }
+data Home { card: Card?, address: Address, above: Filler }
 
 // Each step adds a person. A household begins with its first guest, so any order is a valid list.
 type Step = household(Home, Choice) | guest(Choice) | named(Choice) | unnamed(Placeholder, Choice)
@@ -114,10 +121,11 @@ fn write_list(steps: [Step], style: Style) -> List<Text> {
   for at, step in steps {
     if step is :household(home, _) {
       if home.above.written is some(filler) { lines.push(filler) }
+      reply = home.card.map(card => "{card.written} |") else ""
       lines.push(match home.address {
-        :one_line => "@ <A{at}>"
-        :two_lines => "@<A{at}>  #4 || Salem |"
-        :missing => "@"
+        :one_line => "@{reply} <A{at}>"
+        :two_lines => "@{reply}<A{at}>  #4 || Salem |"
+        :missing => "@{home.card?.written else ""}"
       })
     }
 
@@ -164,9 +172,27 @@ fn first_left_behind(lines: [Text]) -> (Int, Int)? {
   none
 }
 
+// The steps as they'd be if each household's reply were typed on every line that has none.
+fn typed_out(steps: [Step]) -> List<Step> {
+  var typed = copy steps, card: Card? = none
+  for edit step in typed {
+    if step is :household(home, _) { card = home.card }
+    match edit step {
+      :household(_, choice)
+        | :guest(choice)
+        | :named(choice)
+        | :unnamed(_, choice) => if choice.answer == :blank and card is some(sent) {
+          choice.answer = sent.answer
+        }
+    }
+  }
+
+  typed
+}
+
 fn dishes_served(steps: [Step]) -> List<Text> {
   var dishes = List<Text>(), has_guest_accepted = false
-  for step in steps {
+  for step in typed_out(steps) {
     match step {
       :household(_, choice) | :guest(choice) => {
         has_guest_accepted = said_yes(choice)
@@ -295,7 +321,7 @@ data Diner { at: Int, name: Text, choice: Choice, is_counted: Bool }
 
 fn diners(steps: [Step]) -> List<Diner> {
   var found = List<Diner>(), guest_at = 0, guest_answer = Answer.blank
-  for at, step in steps {
+  for at, step in typed_out(steps) {
     if step is :household(_, choice) | :guest(choice) {
       guest_at = at
       guest_answer = choice.answer
@@ -396,7 +422,7 @@ test "with a menu, the report and the sheet, or else the refusal, match the mode
 
 // Gives each missing reply the next of `answers`, or yes once they've run out.
 fn with_replies(steps: [Step], answers: [Answer]) -> List<Step> {
-  var later = copy steps, rest = copy answers
+  var later = typed_out(steps), rest = copy answers
   for edit step in later {
     match edit step {
       :household(_, choice)
@@ -434,6 +460,28 @@ test "the final total is between Total and At most, and is At most if all say ye
     <= number_on_sheet("Total", with_replies(steps, answers))
     <= at_most
   expect number_on_sheet("Total", with_replies(steps, [])) == at_most
+}
+
+// Gives `card` to each household that has no reply.
+fn with_cards(steps: [Step], card: Card) -> List<Step> {
+  var later = copy steps
+  for edit step in later {
+    if edit step is :household(home, _) and home.card is none { home.card = card }
+  }
+
+  later
+}
+
+test "households' replies that come later leave the total between Total and At most" (
+  home: Home,
+  first: Choice,
+  rest: List<Step>,
+  card: Card,
+) {
+  steps = steps_of(home, first, rest)
+  expect number_on_sheet("Total", steps)
+    <= number_on_sheet("Total", with_cards(steps, card))
+    <= number_on_sheet("At most", steps)
 }
 
 test "a line that slips to another level is always caught" (
