@@ -461,3 +461,13 @@ test "a household's reply decides whose meal is held to the menu" with scenarios
     }
   })
 }
+
+test "under a household's no, a misplaced yes still gets its warning" with scenarios {
+  with_tool(() => {
+    expect run_command("--caterer -", input: "@ no | 12 Elm Street\n  Ann Lee | | yes\n")
+      == CommandResult {
+        stdout: "undecided: 0\nTotal: 0\n\nAwaited: 0\nAt most: 0\n",
+        stderr: "guestlist: line 2: warning: this isn't counted, as the yes is misplaced. Write NAME | REPLY | MEAL\n",
+      }
+  })
+}

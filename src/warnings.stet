@@ -10,12 +10,14 @@ pub fn about(households: [Household]) -> List<Text> {
   for household in households {
     for party in household.parties {
       guest = party.guest
-      review.check_person(guest.line_number, guest.name, guest.rsvp)
+      has_accepted = guest.rsvp.reply == :accepted
+      review.check_person(guest.line_number, guest.name, guest.rsvp, is_counted: has_accepted)
       for plus_one in party.plus_ones {
-        review.check_person(plus_one.line_number, plus_one.name, plus_one.rsvp)
+        is_counted = meals.is_attending(plus_one, guest)
+        review.check_person(plus_one.line_number, plus_one.name, plus_one.rsvp, is_counted)
 
         // The "name" may be a stand-in that the format doesn't know, such as "her boyfriend".
-        if meals.is_attending(plus_one, guest) and guest.rsvp.reply != :accepted {
+        if is_counted and not has_accepted {
           review.warn(
             plus_one.line_number,
             "this named plus-one is counted, though {guest.name} hasn't accepted",
@@ -30,10 +32,11 @@ pub fn about(households: [Household]) -> List<Text> {
 
 type Review { first_line_by_name: Map<Text, Int> = Map(), warnings: List<Text> = [] }
 
-fn Review.check_person(edit self, line_number: Int, name: Text?, rsvp: Rsvp) {
+fn Review.check_person(edit self, line_number: Int, name: Text?, rsvp: Rsvp, is_counted: Bool) {
   name_key = entries.key(name else "")
   words = words_in(name_key)
-  if rsvp.reply == :awaited and (words.has("yes") or has_yes_in_meal_or_note(rsvp)) {
+  has_own_reply = rsvp.reply != :awaited and not rsvp.follows_household
+  if not is_counted and not has_own_reply and (words.has("yes") or has_yes_in_meal_or_note(rsvp)) {
     @warn(line_number, "this isn't counted, as the yes is misplaced. Write NAME | REPLY | MEAL")
   }
 

@@ -149,3 +149,29 @@ test "a yes in the note gets that one warning too" (note: List<(Gap, Word)>, mea
     }
   }
 }
+
+test "a misplaced yes goes by the person's own line, unless their household's yes counts them" {
+  household = each("yes", "no")
+  reply = each("", "?", "yes", "no")
+  line = each("  Bo Yes | {reply}", "    + Bo | {reply} | yes", "    + ? | {reply} | | yes")
+  expected: List<Text> = if reply == "?" or (reply == "" and household == "no") {
+    ["line 3: warning: this isn't counted, as the yes is misplaced. Write NAME | REPLY | MEAL"]
+  } else {
+    []
+  }
+
+  expect warnings("@ {household}\n  Ann | yes\n{line}") == expected
+}
+
+test "an unnamed plus-one who takes a yes, but isn't counted, is warned of a misplaced one" {
+  expect warnings("@ yes\n  Ann | {each("no", "?")}\n    + ? | | yes")
+    == ["line 3: warning: this isn't counted, as the yes is misplaced. Write NAME | REPLY | MEAL"]
+}
+
+test "a named plus-one's warning goes by the replies that they and their guest take" {
+  expect warnings("@ yes\n  Ann\n    + Bo\n    + Cy | yes").is_empty()
+  list =
+    each("@ yes\n  Ann | no\n    + Bo", "@ yes\n  Ann | ?\n    + Bo", "@ no\n  Ann\n    + Bo | yes")
+  expect warnings(list)
+    == ["line 3: warning: this named plus-one is counted, though Ann hasn't accepted"]
+}
