@@ -230,7 +230,7 @@ fn read_dishes(line: Line, fields: [Text]) -> List<Text> {
 }
 
 // Only yes and no are a household's reply. Any other field is address, and leaves it awaited.
-fn household_reply(field: Str) -> Reply { reply_for(key(field)) else :awaited }
+pub fn household_reply(field: Str) -> Reply { reply_for(key(field)) else :awaited }
 
 fn read_name(line: Line, name: Str) -> Text? {
   if name.has('#') { fail line.mistake(:trailing_comment) }

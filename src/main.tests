@@ -471,3 +471,14 @@ test "under a household's no, a misplaced yes still gets its warning" with scena
       }
   })
 }
+
+test "a yes later in a household's line stays in the address, with a warning" with scenarios {
+  list = "@ No. 10 Mill Lane\n  Ann Lee | yes | fish\n@ 4 Oak Road | yes\n  Di Park | | beef\n"
+  with_tool(() => {
+    expect run_command("-", input: list) == CommandResult {
+      stdout: "ENVELOPES\n\nAnn Lee\nNo. 10 Mill Lane\n\nDi Park\n4 Oak Road\nyes\n\n"
+        + "MEALS\n\nfish       1\nundecided  0\nTotal      1\n",
+      stderr: "guestlist: line 3: warning: this yes or no is taken as part of the address. A household's reply goes first: @ REPLY | ADDRESS\n",
+    }
+  })
+}

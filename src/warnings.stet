@@ -8,6 +8,7 @@ import ./meals
 pub fn about(households: [Household]) -> List<Text> {
   var review = Review {}
   for household in households {
+    review.check_address(household.line_number, household.address)
     for party in household.parties {
       guest = party.guest
       has_accepted = guest.rsvp.reply == :accepted
@@ -31,6 +32,16 @@ pub fn about(households: [Household]) -> List<Text> {
 }
 
 type Review { first_line_by_name: Map<Text, Int> = Map(), warnings: List<Text> = [] }
+
+// A yes or no in the first field was taken as the reply, so any that's in the address came later.
+fn Review.check_address(edit self, line_number: Int, address: [Text]) {
+  if address.any(field => entries.household_reply(field) != :awaited) {
+    @warn(
+      line_number,
+      "this yes or no is taken as part of the address. A household's reply goes first: @ REPLY | ADDRESS",
+    )
+  }
+}
 
 fn Review.check_person(edit self, line_number: Int, name: Text?, rsvp: Rsvp, is_counted: Bool) {
   name_key = entries.key(name else "")

@@ -175,3 +175,24 @@ test "a named plus-one's warning goes by the replies that they and their guest t
   expect warnings(list)
     == ["line 3: warning: this named plus-one is counted, though Ann hasn't accepted"]
 }
+
+test "a later field that's just yes or no gets one warning, at its household's line" {
+  fields = each(
+    "Elm St | yes",
+    "Elm St |NO| Salem",
+    "| yes",
+    "yes | no",
+    "? | Yes",
+    "a | yes | no",
+    "a | N\u{ad}o",
+  )
+  expect warnings("@ a\n  Ann\n\n@ {fields}\n  Ann") == [
+    "line 4: warning: this yes or no is taken as part of the address. A household's reply goes first: @ REPLY | ADDRESS",
+    "line 5: warning: Ann is also on line 2, and is taken to be a different person",
+  ]
+}
+
+test "no other field of a household's line gets a warning" {
+  fields = each("yes", "No | Elm St", "Elm St | ?", "Flat 2 | No. 10", "a | Yes Road | No. | Nome")
+  expect warnings("@ {fields}\n  Ann").is_empty()
+}
