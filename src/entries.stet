@@ -170,6 +170,9 @@ fn tidy(field: Str) -> Text { unicode.words(field).join(" ") }
 // Spellings that differ only in case, spacing, style of apostrophe or invisible characters have the
 // same key.
 pub fn key(written: Str) -> Text {
+  // Most fields are ASCII, and needn't go through Unicode's tables.
+  if written.is_ascii() { return tidy(written).lower_ascii() }
+
   var visible = ""
   for char in written.chars {
     if unicode.is_default_ignorable(char) { continue }

@@ -300,6 +300,12 @@ test "every letter has one key, whatever its case" {
   }
 }
 
+// An invisible character doesn't change a key, but takes it off the shortcut.
+test "an ASCII field has the same key with or without the shortcut" (bytes: List<u8>) {
+  field = bytes.map(byte => byte % 128).utf8_lossy()
+  expect key(field) == key("{field}\u{200b}")
+}
+
 test "a key is spelled as a meal should be shown" {
   expect key("ΓΎΡΟΣ ΣΟΥΒΛΆΚΙ") == "γύρος σουβλάκι"
   expect key("İskender Balık") == "iskender balık"
