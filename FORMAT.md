@@ -15,7 +15,7 @@ A line's first visible character says what it is.
 | It begins with | It's | Written as |
 |-|-|-|
 | `=` | the menu | `= DISH \| DISH \| …` |
-| `@` | a household | `@ ADDRESS LINE \| ADDRESS LINE \| …` |
+| `@` | a household | `@ ADDRESS LINE \| ADDRESS LINE \| …`, or `@ REPLY \| ADDRESS LINE \| …` |
 | `+` | a plus-one of the nearest guest above | `+ NAME \| REPLY \| MEAL \| NOTE` |
 | `#` | a comment, at any indentation | `# anything` |
 | anything else | a guest in the nearest household above | `NAME \| REPLY \| MEAL \| NOTE` |
@@ -54,7 +54,8 @@ Turkish `ı`.
   `plus 1`, `plus1`, `guest`, `date`, `partner`, `unnamed`, `unknown`, `n/a`, `tba`, `tbc` or `tbd`,
   or is `guest` followed by one number in the digits 0 to 9. So `+`, `+1`, `+ Guest` and `+ Guest 2`
   mean the same, and each is one person. A guest has to be named.
-- **REPLY** is `yes` or `no`. If there's none yet, leave it out, leave it blank or write `?`.
+- **REPLY** is `yes` or `no`. If there's none yet, leave it out, leave it blank or write `?`. In a
+  household that has replied, only `?` means that there's none yet.
 - **MEAL** is any text. It's *undecided* if it's left out, is blank, is only punctuation such as `?`
   or `-`, or is `undecided`, `unknown`, `tba`, `tbc` or `tbd`.
 - **NOTE** is any text for the caterer, such as `No nuts`, and keeps its case. There's none if it's
@@ -63,6 +64,24 @@ Turkish `ı`.
 Those words for an unnamed plus-one or an undecided meal match only a whole field. Punctuation in
 them is taken as a space, and `tba`, `tbc` and `tbd` may be spaced out. So `(Guest)`, `plus-one`,
 `N.A.` and `T.B.D.` are among them, and `Kate Date` and `Na` are names.
+
+## A household's reply
+    @ yes | 12 Elm Street | Salem, OR 97301
+      Ann Lee | | fish
+      Bob Lee
+      Cy Lee | no
+
+- If the first field of a household's line is `yes` or `no`, it's the household's reply, and isn't
+  part of the address. So `@ yes` alone has no address. Any other first field, such as
+  `No. 10 Mill Lane` or `?`, is address. So is every later field, even after a blank one.
+- Everyone in that household whose reply is blank or left out takes the household's, guests and
+  plus-ones alike. Here Ann and Bob have said yes.
+- A `yes`, `no` or `?` on a person's own line stands. So `?` marks the one who isn't sure yet.
+
+A reply that someone takes is their reply for the totals, the sheet and the menu. So under a `no`,
+nobody who takes it is counted or awaited. Under a `yes` they're all counted, except that an unnamed
+plus-one still needs their own guest's yes. They're awaited if that guest wrote `?`, and aren't
+coming if that guest wrote `no`.
 
 ## The menu
 A list may have one menu, above the first household. Its blank fields are dropped, and its dishes
@@ -128,5 +147,8 @@ These are pointed out on standard error. They don't stop the run or change the t
 - A name has `and` or `&` in it. A line is only ever one person.
 - A named person has a digit in their name. It may be part of an address, which belongs on the `@`
   line.
-- Someone has no reply, but has the word `yes` anywhere in their name, their meal or their note.
+- Someone isn't counted and has no `yes` or `no` as the reply on their own line, but has the word
+  `yes` anywhere in their name, their meal or their note.
 - A named plus-one is counted, though their guest hasn't accepted.
+- A field of a household's line, other than the first, is just `yes` or `no`. It stays in the
+  address, since a household's reply goes first.

@@ -19,6 +19,9 @@ import ./warnings
 // Indent each guest beneath it, as "NAME | yes or no | MEAL | NOTE".
 // Indent each plus-one beneath their guest, as "+ NAME | yes or no | MEAL | NOTE".
 // Write ? for a plus-one with no name. A NOTE, such as "No nuts", is only shown on the sheet.
+// A household's line may begin with its reply, as "@ yes or no | ADDRESS".
+// Everyone there whose reply is blank or left out takes it. A person's own yes, no or ? stands.
+// An unnamed plus-one is only ever counted if their own guest is.
 // You may put one menu at the margin above the first household, as "= DISH | DISH".
 // Then every dish has a row, and anyone who's counted or awaited must have a dish or be undecided.
 // A guest or a named plus-one is awaited if they have no reply. An unnamed plus-one is awaited if

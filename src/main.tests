@@ -368,10 +368,10 @@ test "a yes in the note gets a warning, and its person is still awaited" with sc
   })
 }
 
-test "the help describes notes, the menu and the sheet" with scenarios {
+test "the help describes notes, the menu, the sheet and a household's reply" with scenarios {
   with_tool(() => {
     help = run_command("--help").stdout
-    for words in ["| NOTE", "= DISH", "awaited", "--caterer", "At most"] {
+    for words in ["| NOTE", "= DISH", "awaited", "--caterer", "At most", "@ yes or no | ADDRESS"] {
       expect help.contains(words)
     }
   })
