@@ -50,6 +50,30 @@ cmp sheet out
 "$PROGRAM" menu.txt > out
 test "$(grep -c '^dish [a-j]*  *1$' out)" = 100000
 
+# Households take turns to say yes, no and nothing, and the last of them is huge.
+awk 'BEGIN {
+  split("yes |,no |,", reply, ",")
+  for (n = 0; n < 99999; n++) {
+    print "@ " reply[n % 3 + 1] " " n " Elm Street"
+    print "  Ann " n " | | fish"
+    print "    + ?"
+    print "  Bob " n " | ?"
+    print "    + ? | | beef"
+  }
+  print "@ yes"
+  for (n = 0; n < 100000; n++) print "  Cy " n " | | beef"
+}' | tr 0-9 a-j > families.txt
+
+"$PROGRAM" families.txt > out 2> err
+test ! -s err
+test "$(grep -c '^[a-j]* Elm Street$' out)" = 99999
+test "$(grep -c -x -e yes -e no out)" = 0
+printf 'beef       100000\nfish        33333\nundecided   33333\nTotal      166666\n' > expected
+tail -n 4 out | diff expected -
+"$PROGRAM" --caterer families.txt > out
+grep -qx 'Awaited: 233331' out
+grep -qx 'At most: 399997' out
+
 # One slip on the very last line stops the run, with nothing printed.
 echo '   Cy | yes' >> guests.txt
 code=0
