@@ -1,4 +1,5 @@
 // Words a household's envelope.
+import ./entries { PlusOne }
 import ./households { Household, Party }
 
 // The envelope that FORMAT.md describes.
@@ -101,4 +102,41 @@ fn join_names(names: [Text]) -> Text {
 
   last = names.size - 1
   if last == 0 { names[0] } else { "{names[..last].join(", ")} and {names[last]}" }
+}
+
+pub spec fn have_same_names(one: [Party], other: [Party]) -> Bool {
+  one.size == other.size and every at, party in one {
+    party.guest.name == other[at].guest.name
+      and party.plus_ones.map(plus_one => plus_one.name)
+        == other[at].plus_ones.map(plus_one => plus_one.name)
+  }
+}
+
+// No reply, whether the household's or a person's, has any part in an envelope.
+pub proof fn goes_by_names_and_address(one: Household, other: Household) {
+  require one.address == other.address, have_same_names(one.parties, other.parties)
+  claim envelope_for(one) == envelope_for(other)
+
+  lines_go_by_names(one.parties, other.parties)
+}
+
+proof fn lines_go_by_names(one: [Party], other: [Party]) {
+  require have_same_names(one, other)
+  claim names_by_line(one) == names_by_line(other)
+
+  if one.size > 0 {
+    last = one.size - 1
+    lines_go_by_names(one[..last], other[..last])
+    named_go_by_names(one[last].plus_ones, other[last].plus_ones)
+    prove invited_in(one[last]) == invited_in(other[last])
+  }
+}
+
+proof fn named_go_by_names(one: [PlusOne], other: [PlusOne]) {
+  require one.map(plus_one => plus_one.name) == other.map(plus_one => plus_one.name)
+  claim one.filter_map(plus_one => plus_one.name) == other.filter_map(plus_one => plus_one.name)
+
+  if one.size > 0 {
+    named_go_by_names(one[..one.size - 1], other[..one.size - 1])
+  }
 }

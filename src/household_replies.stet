@@ -1,5 +1,6 @@
 // Gives a household's reply to everyone in it who has none of their own.
 import ./entries { Guest, PlusOne, Reply, Rsvp }
+import ./envelopes
 import ./households { GuestList, Household, Party }
 
 // Each household's members are filled in from its own reply, and nothing else changes.
@@ -59,4 +60,23 @@ fn pass_to_party(edit party: Party, reply: Reply) {
 
 fn fill_in(edit rsvp: Rsvp, reply: Reply) {
   if rsvp.follows_household { rsvp.reply = reply }
+}
+
+// What becomes of a household doesn't depend on what any other household said.
+pub proof fn reaches_no_other_household(one: GuestList, other: GuestList, at: Size) {
+  require at < one.households.size, at < other.households.size
+  require one.households[at] == other.households[at]
+  claim pass_down(one).households[at] == pass_down(other).households[at]
+}
+
+// Passing a reply down leaves the envelope as it would be with any other reply, or with none.
+pub proof fn changes_no_envelope(list: GuestList, at: Size, reply: Reply) {
+  require at < list.households.size
+  claim envelopes.envelope_for(pass_down(list).households[at])
+    == envelopes.envelope_for(Household { ..list.households[at], reply })
+
+  envelopes.goes_by_names_and_address(pass_down(list).households[at], Household {
+    ..list.households[at],
+    reply,
+  })
 }
