@@ -88,3 +88,24 @@ proof fn people_stay_in_bounds(now: [Person], later: [Person], all_yes: Bool) {
     people_stay_in_bounds(now[..now.size - 1], later[..now.size - 1], all_yes)
   }
 }
+
+// A household's reply is one more way for missing replies to come in.
+pub proof fn household_replies_stay_in_bounds(now: GuestList, later: GuestList) {
+  require now.households.size == later.households.size
+  require every at, household in now.households {
+    later.households[at].parties == household.parties
+      and may_become(household.reply, later.households[at].reply, false)
+  }
+
+  claim is_in_bounds(
+    people_in(household_replies.pass_down(now).households),
+    people_in(household_replies.pass_down(later).households),
+    false,
+  )
+
+  total_stays_in_bounds(
+    household_replies.pass_down(now).households,
+    household_replies.pass_down(later).households,
+    false,
+  )
+}

@@ -2,7 +2,8 @@
 part late_replies
 
 import ./entries { Guest, PlusOne, Reply, Rsvp }
-import ./households { Household, Party }
+import ./household_replies
+import ./households { GuestList, Household, Party }
 import ./meals
 
 pub type Standing = counted | awaited | not_coming
