@@ -128,7 +128,6 @@ proof fn lines_go_by_names(one: [Party], other: [Party]) {
     last = one.size - 1
     lines_go_by_names(one[..last], other[..last])
     named_go_by_names(one[last].plus_ones, other[last].plus_ones)
-    prove invited_in(one[last]) == invited_in(other[last])
   }
 }
 
