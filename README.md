@@ -32,6 +32,16 @@ gives this, with no beef, because Cara has declined:
     undecided  1
     Total      2
 
+A household's line may begin with its reply, `yes` or `no`. Everyone there whose reply is blank or
+left out takes it, and a `yes`, `no` or `?` on a person's own line stands. Here Ann and Bob are
+counted. Cy is awaited, and so is his unnamed plus-one, who still needs Cy's yes:
+
+    @ yes | 12 Elm Street
+      Ann Lee | | fish
+      Bob Lee
+      Cy Lee | ?
+        + ?
+
 A person may have a note in a fourth field, and the list may begin with a menu. Then every dish has
 a row in the totals, and any other meal stops the run, if its person is counted or awaited.
 `--caterer` prints a sheet in place of the envelopes and totals. This list:
@@ -92,6 +102,14 @@ that's printed.
 - With a menu, a list with no other mistake is refused exactly when someone who's counted or awaited
   has chosen a meal that isn't on it. The mistake has the line of the first of them.
 
+**A household's reply**
+- The first field of a household's line is its reply exactly when it's `yes` or `no`. Every other
+  field that isn't blank is address.
+- Everyone there whose reply is blank or left out takes the household's, and nothing else changes.
+  It never replaces a `yes`, `no` or `?` on a person's own line, and never reaches another household.
+- It never changes an envelope.
+- The menu's check, the totals and the sheet all go by the replies that people have after that.
+
 **Envelopes**
 - Each household gets one, in the list's order, with its own address and worded as FORMAT.md says.
 - Everyone who's invited is on it once. Plus-ones are on their own guest's line, which has no other
@@ -112,7 +130,7 @@ that's printed.
 - Everyone who's counted is on it exactly once, under their own meal and with their own note, and
   nobody else is under a meal. Each meal's number, and the total, are the same as in the table.
 - However the missing replies come in, the final total is between Total and At most. If they're all
-  yes, it's exactly At most.
+  yes, it's exactly At most. The total stays between the two when households' replies come in, too.
 
 **The command**
 - A valid list's report, or its sheet with `--caterer`, is printed whole and the run exits with 0,
@@ -135,4 +153,5 @@ The proofs take the first three as given, so a slip there wouldn't fail a proof.
 - Warnings.
 
 The tests also compare the whole report and the sheet with a plain model on generated lists, and run
-the built program on 100,000 households and 100,000 dishes. No rule relies on a check at run time.
+the built program on 100,000 households, 100,000 dishes and a household of 100,000. No rule
+relies on a check at run time.
