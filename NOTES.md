@@ -9,7 +9,8 @@
 ## Rules that must always hold
 1. An unnamed plus-one, however written among FORMAT.md's words, gets a meal only if they're marked
    as coming and their own guest has accepted, whatever the rest of the household said. A
-   household's yes is the yes of either of them only if that person's own reply is blank or left out.
+   household's yes is the yes of either of them only if that person's own reply is blank or left
+   out.
 2. Everyone who's attending is in the totals exactly once, under the meal that they chose, or under
    "undecided" if they chose none. Nobody else is in the totals.
 3. Nobody is lost, or put in the wrong household or with the wrong guest.
@@ -25,8 +26,8 @@
    they're all yes, it's exactly At most.
 9. A note never changes a count or an envelope.
 10. With a menu, nobody who's counted or awaited has a meal that isn't on it, or else the run stops.
-11. A household's reply never replaces a `yes`, `no` or `?` on a person's own line, and never reaches
-    anyone in another household.
+11. A household's reply never replaces a `yes`, `no` or `?` on a person's own line, and never
+    reaches anyone in another household.
 12. A household's reply never changes an envelope.
 
 ## Other rules

@@ -106,7 +106,8 @@ that's printed.
 - The first field of a household's line is its reply exactly when it's `yes` or `no`. Every other
   field that isn't blank is address.
 - Everyone there whose reply is blank or left out takes the household's, and nothing else changes.
-  It never replaces a `yes`, `no` or `?` on a person's own line, and never reaches another household.
+  It never replaces a `yes`, `no` or `?` on a person's own line, and never reaches another
+  household.
 - It never changes an envelope.
 - The menu's check, the totals and the sheet all go by the replies that people have after that.
 
