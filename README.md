@@ -84,23 +84,27 @@ written with 3. Warnings, such as for a name that's listed twice, go to standard
   with no digit isn't noticed.
 
 ## What's proved
-These hold for every file, and join up from the bytes that were read to the report or the sheet
-that's printed.
+These hold for every file, all the way from reading it to printing the report (the envelopes and
+totals) or the sheet. They go by what's written, as FORMAT.md reads it: a `no` outside the reply's
+field isn't a reply, and a wrapped address is a guest. They rely on the first three jobs under
+"What's only tested".
 
 **Reading the list**
 - A list is accepted exactly when it follows FORMAT.md's rules for lines, indentation, comments,
   fields and the menu.
 - Nobody is lost, repeated or moved. Every line that isn't blank or a comment becomes the menu, or
   one household or person, under the nearest household or guest above it.
-- Whichever lines you comment out, either the list is refused, or each guest who remains has the
-  same household above them as before, and each plus-one the same guest.
+- If you comment out lines by putting just `#` in front, either the list is refused, or everyone who
+  remains keeps their household and their guest. That doesn't cover adding words: after
+  `# moved: @ 9 Oak Road`, its guests join the household above, with no warning.
 - Dishes, addresses, names, replies, meals and notes come from their own fields. Only `yes` accepts,
   and only FORMAT.md's placeholders make a plus-one unnamed or a meal undecided.
 - Unclear indentation stops the run, and the message has the number of the first line that's
-  unclear. Only a control character or text that isn't UTF-8 is reported ahead of it. In a list
-  that's accepted, no two kinds of line share an indentation, apart from the menu and households.
+  unclear. Only a control character or text that isn't UTF-8 is reported ahead of it.
+- In a list that's accepted, households, guests and plus-ones each have an indentation of their own.
 - With a menu, a list with no other mistake is refused exactly when someone who's counted or awaited
-  has chosen a meal that isn't on it. The mistake has the line of the first of them.
+  has chosen a meal that isn't on it. The first of them is the one that's found. Putting their
+  line's number in the message is only tested.
 
 **A household's reply**
 - The first field of a household's line is its reply exactly when it's `yes` or `no`. Every other
@@ -109,36 +113,40 @@ that's printed.
   It never replaces a `yes`, `no` or `?` on a person's own line, and never reaches another
   household.
 - It never changes an envelope.
-- The menu's check, the totals and the sheet all go by the replies that people have after that.
+- A reply that someone takes from their household counts as their own in the menu's check, the
+  totals and the sheet.
 
 **Envelopes**
 - Each household gets one, in the list's order, with its own address and worded as FORMAT.md says.
-- Everyone who's invited is on it once. Plus-ones are on their own guest's line, which has no other
-  guest, and which says how many of them are unnamed.
+- Everyone who's invited is on it once. A guest with plus-ones shares a line with them alone, and
+  that line says how many of them are unnamed.
 
 **Meals**
 - An unnamed plus-one is counted exactly when they're marked as coming and their own guest has
   accepted. Guests and named plus-ones are counted exactly when they've accepted.
 - Each of those people is counted once, under their meal or as undecided, and the meals add up to
   the total.
-- The table has one row with the right count for each dish, in the menu's order, then undecided and
-  the total, and no other rows. With no menu, the meals that they chose take the dishes' place, in
-  sorted order.
+- The table has one row for each dish, in the menu's order, then undecided and the total. Each has
+  the right count, and there are no other rows. With no menu, the meals that were chosen take the
+  dishes' place, in sorted order.
 
 **The caterer's sheet**
-- It's worded as FORMAT.md says, with the table's meals in the table's order, and with just the
-  people whom FORMAT.md calls awaited beneath Awaited.
+- It's worded as FORMAT.md says, and has the same meals as the table, in the same order. Awaited
+  lists exactly the people whom FORMAT.md calls awaited.
 - Everyone who's counted is on it exactly once, under their own meal and with their own note, and
   nobody else is under a meal. Each meal's number, and the total, are the same as in the table.
-- However the missing replies come in, the final total is between Total and At most. If they're all
-  yes, it's exactly At most. The total stays between the two when households' replies come in, too.
+- However the missing replies come in, from people or from households, the final total is between
+  Total and At most. If everyone without a reply says yes, it's exactly At most. This assumes that
+  nobody changes a reply, even one that they took from their household, and that nobody is added,
+  removed or named. Naming the plus-one of a guest who has declined can take the total past At most.
 
 **The command**
 - A valid list's report, or its sheet with `--caterer`, is printed whole and the run exits with 0,
   or else the write failed and it exits with 3.
-- A list that's refused exits with 1, and nothing goes to standard output. Apart from what the
-  argument parser prints, such as the help, nothing but the report or the sheet ever does.
-- No list makes it panic. That doesn't cover running out of memory.
+- If a list is refused, the run exits with 1, and nothing goes to standard output.
+- Only the report or the sheet ever goes there, apart from the help and other text about the
+  arguments.
+- No list makes it crash, unless it runs out of memory.
 
 ## What's only tested
 The proofs take the first three as given, so a slip there wouldn't fail a proof.
@@ -150,7 +158,7 @@ The proofs take the first three as given, so a slip there wouldn't fail a proof.
 - Turning the table's rows into lined-up text, which a library does.
 - Reading the arguments, and opening the file that they name.
 - The wording of messages, including which comment they name, that they reach standard error, and
-  the line number of any mistake other than unclear indentation or a meal that isn't on the menu.
+  the line number in the message for any mistake other than unclear indentation.
 - Warnings.
 
 The tests also compare the whole report and the sheet with a plain model on generated lists, and run
