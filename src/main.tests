@@ -482,3 +482,44 @@ test "a yes later in a household's line stays in the address, with a warning" wi
     }
   })
 }
+
+const misplaced_reply = "this yes or no is misplaced. A reply goes in the second field: "
+  + "NAME | REPLY | MEAL | NOTE. If it isn't a reply, fill that field in with yes, no or ?"
+
+test "a yes or no outside a blank reply's field stops the run, in any household" with scenarios {
+  line = each("  Cy Lee, no", "    + no", "  Di Lee | | | no", "  Di Lee | | no", "  Bob Lee yes")
+  with_tool(() => {
+    for reply in ["yes | ", "no | ", ""] {
+      list = "= fish\n@ {reply}1 Elm Street\n  Ann Lee | | fish | No nuts\n{line}\n"
+      expect run_command("-", input: list)
+        == CommandResult { exit_code: 1, stderr: "guestlist: line 4: {misplaced_reply}\n" }
+    }
+  })
+}
+
+test "a note of no is fine beside a reply, but not without one" with scenarios {
+  list = "@ yes | 1 Elm Street\n  Ann Lee | yes | fish | no\n    + ? | | | No.\n"
+  with_tool(() => {
+    expect run_command("--caterer -", input: list)
+      == CommandResult { exit_code: 1, stderr: "guestlist: line 3: {misplaced_reply}\n" }
+  })
+}
+
+test "lines that only resemble a slip are read as they're written" with scenarios {
+  list = """
+    @ yes | Apt #4 | Unit #B | 1 Elm Street
+      Ann Lee | | fish | No nuts
+      # ann@example.com
+      Bruno | | | bruno@example.com
+      Kim No | ?
+        + (Guest)
+      Di Lee | no
+        + ?
+    """
+  with_tool(() => {
+    expect run_command("--caterer -", input: list) == CommandResult {
+      stdout: "fish: 1\n  Ann Lee | No nuts\nundecided: 1\n  Bruno | bruno@example.com\nTotal: 2\n\n"
+        + "Awaited: 2\n  Kim No\n  Guest of Kim No\nAt most: 4\n",
+    }
+  })
+}
