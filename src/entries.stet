@@ -63,6 +63,34 @@ spec fn is_valid_rsvp(fields: [Text]) -> Bool {
     and every field in fields { not field.has('#') }
 }
 
+// `fields` begin with the name.
+spec fn has_misplaced_reply(fields: [Text]) -> Bool {
+  key(fields.get(1) else "") == ""
+    and (has_last_word(wording(fields.get(0) else ""), "yes")
+      or has_last_word(wording(fields.get(0) else ""), "no")
+      or wording(fields.get(2) else "") is "yes" | "no"
+      or wording(fields.get(3) else "") is "yes" | "no")
+}
+
+spec fn has_last_word(words: [u8], last: [u8]) -> Bool {
+  words == last or words.ends_with(" " + last)
+}
+
+// Whether someone would take their household's reply, though their own line seems to decline.
+pub spec fn follows_despite_no(entry: Entry) -> Bool {
+  match entry {
+    :menu(_) | :household(_, _, _) => false
+    :guest(guest) => guest.rsvp.follows_household and says_no(guest.name, guest.rsvp)
+    :plus_one(plus_one) => plus_one.rsvp.follows_household and says_no(plus_one.name, plus_one.rsvp)
+  }
+}
+
+spec fn says_no(name: Text?, rsvp: Rsvp) -> Bool {
+  (name is some(own) and has_last_word(wording(own), "no"))
+    or (rsvp.meal is some(meal) and without_punctuation(meal) == "no")
+    or (rsvp.note is some(note) and wording(note) == "no")
+}
+
 spec fn is_rsvp_in(rsvp: Rsvp, fields: [Text]) -> Bool {
   reply = key(fields.get(0) else "")
   meal = fields.get(1) else ""
@@ -104,8 +132,12 @@ pub fn read(line: Line) -> Entry {
     :guest => is_valid_name(written[0])
       and not is_unnamed(wording(written[0]))
       and is_valid_rsvp(written[1..])
-    :plus_one => is_valid_name(written[0]) and is_valid_rsvp(written[1..])
+      and not has_misplaced_reply(written)
+    :plus_one =>
+      is_valid_name(written[0]) and is_valid_rsvp(written[1..]) and not has_misplaced_reply(written)
   }
+
+  claim if succeeds { not follows_despite_no(result) }
 
   claim if succeeds and result is :menu(dishes) {
     dishes == written.filter(field => not is_blank(field)).map(dish => key(dish))
@@ -191,8 +223,10 @@ fn without_case(text: Str) -> Text {
 
 // A field's key with its punctuation taken as spaces, so that "(T.B.D.)" is "t b d". Closing the
 // gaps up would take the name "T. Ba" for a placeholder.
-fn wording(field: Str) -> Text {
-  tidy(unicode.split_where(key(field), is_punctuation).join(" "))
+fn wording(field: Str) -> Text { without_punctuation(key(field)) }
+
+fn without_punctuation(text: Str) -> Text {
+  tidy(unicode.split_where(text, is_punctuation).join(" "))
 }
 
 // This includes signs such as < and ~, but not pictures, since an emoji can stand for a meal.

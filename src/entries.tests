@@ -249,6 +249,42 @@ test "a count is never taken for part of one person's name" (count: u16, marks: 
   }
 }
 
+table Phrase | written: Str | ends_in_reply: Bool | is_reply: Bool {
+  yes        | "yes"        | true                | true
+  no         | "No"         | true                | true
+  hidden     | "N\u{ad}O"   | true                | true
+  last_yes   | "Bob YES"    | true                | false
+  last_no    | "Cy Lee no"  | true                | false
+  first      | "No nuts"    | false               | false
+  middle     | "Bo yes Lee" | false               | false
+  ending     | "Bruno"      | false               | false
+  beginning  | "Yesenia"    | false               | false
+  spelled    | "N O"        | false               | false
+}
+
+test "a blank reply is refused exactly when a yes or no ends the name, or is the meal or note" (
+  marks: Punctuation,
+) {
+  for phrase in Phrase.all {
+    text = marks.apply(phrase.written)
+    for marker in ["", "+ "] {
+      for reply in ["", "\u{200b}", "?", "yes", "no"] {
+        for (line, is_misplaced) in [
+          ("{marker}{text} | {reply}", phrase.ends_in_reply),
+          ("{marker}Ann | {reply} | {text}", phrase.is_reply),
+          ("{marker}Ann | {reply} | fish | {text}", phrase.is_reply),
+        ] {
+          if is_misplaced and reply is "" | "\u{200b}" {
+            expect refusal(line).starts_with("line 1: this yes or no is misplaced")
+          } else {
+            expect refusal(line) == "accepted"
+          }
+        }
+      }
+    }
+  }
+}
+
 // The claims take the helpers that clean up a field as given. The tests above pin down `wording`
 // and `begins_with_number`, and these do the rest.
 table Piece   | written: Str | in_key: Str | is_space: Bool {

@@ -52,6 +52,12 @@ fn read_lines(file: [u8]) -> GuestList {
       and every at, line in list { written_out(result)[at] == entries.read(line) }
   }
 
+  // Nobody takes their household's reply if their name ends in no, or their meal or note is just
+  // no.
+  claim if succeeds {
+    every entry in written_out(result) { not entries.follows_despite_no(entry) }
+  }
+
   claim if succeeds and result.menu is some(dishes) { entries.all_differ(dishes) }
 
   list = lines.split(file)
