@@ -65,6 +65,11 @@ Those words for an unnamed plus-one or an undecided meal match only a whole fiel
 them is taken as a space, and `tba`, `tbc` and `tbd` may be spaced out. So `(Guest)`, `plus-one`,
 `N.A.` and `T.B.D.` are among them, and `Kate Date` and `Na` are names.
 
+If a person's reply is blank or left out, the run stops at their line when `yes` or `no` is the last
+word of their name, their whole meal or their whole note, whatever their household said. Punctuation
+is taken as a space here too. So `Cy Lee, no`, `+ no` and `Di Lee | | | No.` are refused. The note
+`No nuts` is fine, and so is `Kim No | ?`, whose reply's field is filled.
+
 ## A household's reply
     @ yes | 12 Elm Street | Salem, OR 97301
       Ann Lee | | fish
@@ -148,7 +153,7 @@ These are pointed out on standard error. They don't stop the run or change the t
 - A named person has a digit in their name. It may be part of an address, which belongs on the `@`
   line.
 - Someone isn't counted and has no `yes` or `no` as the reply on their own line, but has the word
-  `yes` anywhere in their name, their meal or their note.
+  `yes` anywhere in their name, their meal or their note, where it doesn't stop the run.
 - A named plus-one is counted, though their guest hasn't accepted.
 - A field of a household's line, other than the first, is just `yes` or `no`. It stays in the
   address, since a household's reply goes first.

@@ -24,11 +24,13 @@
    under a meal.
 8. However the missing replies come in, the final total is between today's Total and At most. If
    they're all yes, it's exactly At most.
-9. A note never changes a count or an envelope.
+9. A note never changes a count or an envelope, though one that FORMAT.md refuses stops the run.
 10. With a menu, nobody who's counted or awaited has a meal that isn't on it, or else the run stops.
 11. A household's reply never replaces a `yes`, `no` or `?` on a person's own line, and never
     reaches anyone in another household.
 12. A household's reply never changes an envelope.
+13. Nobody takes their household's yes when their own name ends in the word `no`, or their meal or
+    note is just `no`.
 
 ## Other rules
 - A named plus-one counts on their own yes or the one they take from their household, with a warning

@@ -54,7 +54,8 @@ spec fn is_not_known_yet(words: [u8]) -> Bool {
 spec fn is_valid_name(name: Str) -> Bool {
   not name.has('#')
     and not name.has('+')
-    and (key(name) is "" | "?" | "1" or (has_letter(key(name)) and not begins_with_number(name)))
+    and (key(name) is "" | "?" | "1"
+      or (has_letter(key(name)) and not begins_with_number(wording(name))))
 }
 
 spec fn is_valid_rsvp(fields: [Text]) -> Bool {
@@ -180,12 +181,16 @@ pub fn read(line: Line) -> Entry {
       :household(line.number, reply, address.filter(field => not is_blank(field)))
     }
     :guest => {
-      name = read_name(line, fields[0]) else fail line.mistake(:unnamed_guest)
-      :guest(Guest { line_number: line.number, name, rsvp: read_rsvp(line, fields[1..]) })
+      name_words = wording(fields[0])
+      name = read_name(line, fields[0], name_words) else fail line.mistake(:unnamed_guest)
+      rsvp = read_rsvp(line, name_words, fields[1..])
+      :guest(Guest { line_number: line.number, name, rsvp })
     }
     :plus_one => {
-      name = read_name(line, fields[0])
-      :plus_one(PlusOne { line_number: line.number, name, rsvp: read_rsvp(line, fields[1..]) })
+      name_words = wording(fields[0])
+      name = read_name(line, fields[0], name_words)
+      rsvp = read_rsvp(line, name_words, fields[1..])
+      :plus_one(PlusOne { line_number: line.number, name, rsvp })
     }
   }
 }
@@ -240,8 +245,8 @@ fn is_blank(field: Str) -> Bool { field.chars.all(lines.is_invisible) }
 fn has_letter(name: Str) -> Bool { name.chars.any(unicode.is_letter) }
 
 // The number has to be a word by itself, since "2nd Lt." and "2LT" are titles.
-fn begins_with_number(name: Str) -> Bool {
-  unicode.words(wording(name)).first() is some(word) and word.chars.all(unicode.is_digit)
+fn begins_with_number(words: Str) -> Bool {
+  unicode.words(words).first() is some(word) and word.chars.all(unicode.is_digit)
 }
 
 fn read_dishes(line: Line, fields: [Text]) -> List<Text> {
@@ -269,16 +274,16 @@ fn read_dishes(line: Line, fields: [Text]) -> List<Text> {
 // Only yes and no are a household's reply. Any other field is address, and leaves it awaited.
 pub fn household_reply(field: Str) -> Reply { reply_for(key(field)) else :awaited }
 
-fn read_name(line: Line, name: Str) -> Text? {
+// `words` is the name's wording.
+fn read_name(line: Line, name: Str, words: Str) -> Text? {
   if name.has('#') { fail line.mistake(:trailing_comment) }
   if name.has('+') { fail line.mistake(:plus_in_name) }
   name_key = key(name)
   if name_key is not "" | "?" | "1" {
     if not has_letter(name_key) { fail line.mistake(:not_a_name(name)) }
-    if begins_with_number(name) { fail line.mistake(:number_before_name) }
+    if begins_with_number(words) { fail line.mistake(:number_before_name) }
   }
 
-  words = wording(name)
   if unknown_names.has(words) or is_numbered_guest(words) { none } else { name }
 }
 
@@ -289,7 +294,7 @@ fn is_numbered_guest(words: Str) -> Bool {
   not number.is_empty() and number.bytes.all(byte => byte.is_digit())
 }
 
-fn read_rsvp(line: Line, fields: [Text]) -> Rsvp {
+fn read_rsvp(line: Line, name_words: Str, fields: [Text]) -> Rsvp {
   if fields.any(field => field.has('#')) { fail line.mistake(:trailing_comment) }
   if fields.size > 3 { fail line.mistake(:too_many_fields) }
   written_reply = fields.get(0) else ""
@@ -297,12 +302,24 @@ fn read_rsvp(line: Line, fields: [Text]) -> Rsvp {
   reply = reply_for(reply_key) else fail line.mistake(:unknown_reply(written_reply))
   meal = fields.get(1) else ""
   note = fields.get(2) else ""
+  meal_words = wording(meal)
+  if reply_key.is_empty()
+      and (ends_in_reply(name_words) or is_reply(meal_words) or is_reply(wording(note))) {
+    fail line.mistake(:misplaced_reply)
+  }
+
   Rsvp {
     reply,
-    meal: if unknown_meals.has(wording(meal)) { none } else { key(meal) },
+    meal: if unknown_meals.has(meal_words) { none } else { key(meal) },
     note: if is_blank(note) { none } else { note },
     follows_household: reply_key.is_empty(),
   }
+}
+
+fn is_reply(words: Str) -> Bool { words is "yes" | "no" }
+
+fn ends_in_reply(words: Str) -> Bool {
+  is_reply(words) or words.ends_with(" yes") or words.ends_with(" no")
 }
 
 table reply_for(word: Str) -> Reply? {

@@ -7,7 +7,7 @@ fn replies(list: Str) -> List<Reply> { people(list).map(person => person.rsvp.re
 
 test "a reply that's blank or left out takes the household's" {
   (word, reply) = each(("yes", Reply.accepted), ("no", Reply.declined), ("Elm St", Reply.awaited))
-  rest = each("", " |", " | | fish", " | \u{200b} | ? | yes")
+  rest = each("", " |", " | | fish", " | \u{200b} | ? | yes please")
   expect replies("@ {word}\n  Ann{rest}\n    + Bo{rest}\n    + ?{rest}") == [reply, reply, reply]
 }
 

@@ -358,9 +358,11 @@ test "a mistake is the same with or without --caterer" with scenarios {
   })
 }
 
-test "a yes in the note gets a warning, and its person is still awaited" with scenarios {
+test "a yes in the note stops the run, or beside a ? gets a warning" with scenarios {
   with_tool(() => {
     expect run_command("--caterer -", input: "@ 12 Elm Street\n  Ann Lee | | fish | Yes\n")
+      == CommandResult { exit_code: 1, stderr: "guestlist: line 2: {misplaced_reply}\n" }
+    expect run_command("--caterer -", input: "@ 12 Elm Street\n  Ann Lee | ? | fish | Yes\n")
       == CommandResult {
         stdout: "undecided: 0\nTotal: 0\n\nAwaited: 1\n  Ann Lee | Yes\nAt most: 1\n",
         stderr: "guestlist: line 2: warning: this isn't counted, as the yes is misplaced. Write NAME | REPLY | MEAL\n",
@@ -462,9 +464,12 @@ test "a household's reply decides whose meal is held to the menu" with scenarios
   })
 }
 
-test "under a household's no, a misplaced yes still gets its warning" with scenarios {
+test "under a household's no, a misplaced yes still stops the run or gets its warning"
+    with scenarios {
   with_tool(() => {
     expect run_command("--caterer -", input: "@ no | 12 Elm Street\n  Ann Lee | | yes\n")
+      == CommandResult { exit_code: 1, stderr: "guestlist: line 2: {misplaced_reply}\n" }
+    expect run_command("--caterer -", input: "@ no | 12 Elm Street\n  Ann Lee | | yes, fish\n")
       == CommandResult {
         stdout: "undecided: 0\nTotal: 0\n\nAwaited: 0\nAt most: 0\n",
         stderr: "guestlist: line 2: warning: this isn't counted, as the yes is misplaced. Write NAME | REPLY | MEAL\n",

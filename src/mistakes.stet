@@ -28,6 +28,7 @@ pub type Problem =
   | trailing_comment
   | too_many_fields
   | unknown_reply(Text)
+  | misplaced_reply
   | off_menu(meal: Text, dishes: List<Text>)
 
 pub fn Mistake.message(self) -> Text {
@@ -77,6 +78,8 @@ fn explain(problem: Problem) -> Text {
     :trailing_comment => "a comment (#) needs a line of its own"
     :too_many_fields => "too many fields. Write NAME | REPLY | MEAL | NOTE"
     :unknown_reply(reply) => "\"{reply}\" isn't a reply. Write yes or no, or leave it blank"
+    :misplaced_reply => "this yes or no is misplaced. A reply goes in the second field: "
+      + "NAME | REPLY | MEAL | NOTE. If it isn't a reply, fill that field in with yes, no or ?"
     :off_menu(meal, dishes) =>
       "\"{meal}\" isn't on the menu ({dishes.join(" | ")}). A note goes in the fourth field"
   }

@@ -32,6 +32,7 @@ table Note  | written: Str | shown: Str? {
   allergy   | "No \t NUTS" | "No NUTS"
   dish      | "beef"       | "beef"
   reply     | "yes"        | "yes"
+  refusal   | "No."        | "No."
   dash      | "-"          | "-"
 }
 
@@ -111,8 +112,23 @@ type Step = household(Home, Choice) | guest(Choice) | named(Choice) | unnamed(Pl
 
 fn said_yes(choice: Choice) -> Bool { choice.answer is :yes | :shouted_yes }
 
+fn has_misplaced_reply(choice: Choice) -> Bool {
+  choice.answer == :blank and choice.note is :reply | :refusal
+}
+
+// Anyone whose misplaced reply would stop the run gets a ? in the reply's field.
 fn steps_of(home: Home, first: Choice, rest: [Step]) -> List<Step> {
-  [Step.household(home, first)] + rest
+  var steps = [Step.household(home, first)] + rest
+  for edit step in steps {
+    match edit step {
+      :household(_, choice)
+        | :guest(choice)
+        | :named(choice)
+        | :unnamed(_, choice) => if has_misplaced_reply(choice) { choice.answer = :asked }
+    }
+  }
+
+  steps
 }
 
 // People and addresses are named after their step, as in <P3>, so that no two are alike.
@@ -420,6 +436,24 @@ test "with a menu, the report and the sheet, or else the refusal, match the mode
   }
 }
 
+test "the first misplaced reply stops the run, whatever its household said" (
+  home: Home,
+  first: Choice,
+  rest: List<Step>,
+  style: Style,
+  editor: Editor,
+) {
+  steps = [Step.household(home, first)] + rest
+  lines = write_clear_list(steps, style)
+  at = steps.find_where(step => match step {
+    :household(_, choice) | :guest(choice) | :named(choice) | :unnamed(_, choice) =>
+      has_misplaced_reply(choice)
+  }) else return
+
+  expect refusal(editor.save(["= fish"] + lines))
+    .starts_with("line {people_lines(lines)[at]}: this yes or no is misplaced")
+}
+
 // Gives each missing reply the next of `answers`, or yes once they've run out.
 fn with_replies(steps: [Step], answers: [Answer]) -> List<Step> {
   var later = typed_out(steps), rest = copy answers
@@ -430,6 +464,7 @@ fn with_replies(steps: [Step], answers: [Answer]) -> List<Step> {
         | :named(choice)
         | :unnamed(_, choice) => if choice.answer is :blank | :asked {
           choice.answer = rest.pop() else Answer.yes
+          if has_misplaced_reply(choice) { choice.answer = :asked }
         }
     }
   }

@@ -1,4 +1,5 @@
 import ./households { parse }
+import ./mistakes { Mistake }
 
 fn warnings(list: Str) -> List<Text> { about(parse(list).households) }
 
@@ -26,7 +27,8 @@ test "two people on one line" {
 }
 
 test "a yes that isn't in the reply's field" {
-  expect warnings("@ a\n  {each("Ann, yes, fish", "Ann Yes", "Ann | | yes", "Ann | | fish | Yes")}")
+  line = each("Ann, yes, fish", "Ann Yes | ?", "Ann | ? | yes", "Ann | ? | fish | Yes")
+  expect warnings("@ a\n  {line}")
     == ["line 2: warning: this isn't counted, as the yes is misplaced. Write NAME | REPLY | MEAL"]
 }
 
@@ -45,7 +47,7 @@ test "warnings come in the order of their lines, and a repeat names the first of
       ann
     @ b
       Di | yes
-        + | | yes
+        + | | yes, fish
         + Ed | yes
       ANN | no
     """)
@@ -111,25 +113,38 @@ table Gap     | written: Str {
   exclamation | "!"
 }
 
+fn Word.is_reply(self) -> Bool { @is_yes or self == :no }
+
+fn ends_in_reply(words: [(Gap, Word)]) -> Bool {
+  words.last() is some((_, word)) and word.is_reply()
+}
+
+fn is_just_reply(words: [(Gap, Word)]) -> Bool { words.size == 1 and ends_in_reply(words) }
+
 fn phrase(words: [(Gap, Word)]) -> Text {
   words.map(((gap, word)) => "{gap.written}{word.written}").join("")
 }
 
-test "someone with no reply gets one warning exactly when yes is a word of their name or meal" (
+test "unless the run stops, a yes in the name or meal of someone with no reply gets one warning" (
   name: List<(Gap, Word)>,
   meal: List<(Gap, Word)>,
 ) {
   for (start, in_name) in [("  Bo", name), ("    + Bo", name), ("  Bo", []), ("    + ?", [])] {
     has_yes = (in_name + meal).any(((_, word)) => word.is_yes)
     for reply in ["", "?", "yes", "no"] {
+      list = "@ a\n  Ann | yes\n{start}{phrase(in_name)} | {reply} |{phrase(meal)}"
+      if reply == "" and (ends_in_reply(in_name) or is_just_reply(meal)) {
+        expect parse(list) fails Mistake { line_number: 3, problem: :misplaced_reply }
+        continue
+      }
+
       expected: List<Text> = if has_yes and reply is "" | "?" {
         ["line 3: warning: this isn't counted, as the yes is misplaced. Write NAME | REPLY | MEAL"]
       } else {
         []
       }
 
-      expect warnings("@ a\n  Ann | yes\n{start}{phrase(in_name)} | {reply} |{phrase(meal)}")
-        == expected
+      expect warnings(list) == expected
     }
   }
 }
@@ -138,14 +153,19 @@ test "a yes in the note gets that one warning too" (note: List<(Gap, Word)>, mea
   has_yes = meal.is_yes or note.any(((_, word)) => word.is_yes)
   for start in ["  Bo", "    + Bo", "    + ?"] {
     for reply in ["", "?", "yes", "no"] {
+      list = "@ a\n  Ann | yes\n{start} | {reply} | {meal.written} |{phrase(note)}"
+      if reply == "" and (meal.is_reply() or is_just_reply(note)) {
+        expect parse(list) fails Mistake { line_number: 3, problem: :misplaced_reply }
+        continue
+      }
+
       expected: List<Text> = if has_yes and reply is "" | "?" {
         ["line 3: warning: this isn't counted, as the yes is misplaced. Write NAME | REPLY | MEAL"]
       } else {
         []
       }
 
-      expect warnings("@ a\n  Ann | yes\n{start} | {reply} | {meal.written} |{phrase(note)}")
-        == expected
+      expect warnings(list) == expected
     }
   }
 }
@@ -153,7 +173,11 @@ test "a yes in the note gets that one warning too" (note: List<(Gap, Word)>, mea
 test "a misplaced yes goes by the person's own line, unless their household's yes counts them" {
   household = each("yes", "no")
   reply = each("", "?", "yes", "no")
-  line = each("  Bo Yes | {reply}", "    + Bo | {reply} | yes", "    + ? | {reply} | | yes")
+  line = each(
+    "  Bo Yes Lee | {reply}",
+    "    + Bo | {reply} | yes, fish",
+    "    + ? | {reply} | | yes please",
+  )
   expected: List<Text> = if reply == "?" or (reply == "" and household == "no") {
     ["line 3: warning: this isn't counted, as the yes is misplaced. Write NAME | REPLY | MEAL"]
   } else {
@@ -164,7 +188,7 @@ test "a misplaced yes goes by the person's own line, unless their household's ye
 }
 
 test "an unnamed plus-one who takes a yes, but isn't counted, is warned of a misplaced one" {
-  expect warnings("@ yes\n  Ann | {each("no", "?")}\n    + ? | | yes")
+  expect warnings("@ yes\n  Ann | {each("no", "?")}\n    + ? | | yes, fish")
     == ["line 3: warning: this isn't counted, as the yes is misplaced. Write NAME | REPLY | MEAL"]
 }
 
