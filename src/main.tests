@@ -528,3 +528,21 @@ test "lines that only resemble a slip are read as they're written" with scenario
     }
   })
 }
+
+test "a household that's commented out with words in front stops the run" with scenarios {
+  list = "@ yes | 1 Elm Street\n  Ann Lee\n# moved: @ 9 Oak Road\n  Bob Park\n"
+  with_tool(() => {
+    expect run_command("-", input: list) == left_behind(4, 3, "this guest and their household")
+  })
+}
+
+test "a household that's joined on to a person's line stops the run" with scenarios {
+  list = "@ yes | 1 Elm Street\n  Ann Lee | | fish@ no | 9 Oak Road\n  Bob Park\n"
+  with_tool(() => {
+    expect run_command("-", input: list) == CommandResult {
+      exit_code: 1,
+      stderr: "guestlist: line 2: this @ may begin a household, which needs a line of its own. "
+        + "If it doesn't, write \"at\"\n",
+    }
+  })
+}
