@@ -134,8 +134,11 @@ pub fn read(line: Line) -> Entry {
       and not is_unnamed(wording(written[0]))
       and is_valid_rsvp(written[1..])
       and not has_misplaced_reply(written)
-    :plus_one =>
-      is_valid_name(written[0]) and is_valid_rsvp(written[1..]) and not has_misplaced_reply(written)
+      and not lines.has_household_sign(line.text)
+    :plus_one => is_valid_name(written[0])
+      and is_valid_rsvp(written[1..])
+      and not has_misplaced_reply(written)
+      and not lines.has_household_sign(line.text)
   }
 
   claim if succeeds { not follows_despite_no(result) }

@@ -73,6 +73,39 @@ test "whichever lines are commented out, everyone else stays where they were or 
   }
 }
 
+table Ending | written: Str {
+  guest      | "  Bo"
+  reply      | "  Bo | yes"
+  meal       | "  Bo | | fish"
+  note       | "  Bo | | | bo@example.com"
+  plus_one   | "    +"
+  comment    | "# moved:"
+  bare       | "#"
+  old_guest  | "#  Bo | no"
+  old_plus   | "#    + ?"
+}
+
+table Heading | written: Str {
+  bare        | "@"
+  address     | "@ 9 Oak Road"
+  tabbed      | "@\t9 Oak Road"
+  no_break    | "@\u{a0}Oak Road"
+  reply       | "@ no | 9 Oak Road"
+}
+
+test "whatever a household's line is joined on to, its guests never go to the one above" (
+  ending: Ending,
+  words: List<u8>,
+  heading: Heading,
+) {
+  between = words.map(byte => ' ' + byte % 95).utf8_lossy()
+  for joint in ["", between[..]] {
+    list = "@ yes | Elm St\n  Ann\n{ending.written}{joint}{heading.written}\n  Cy\n"
+    line = if ending.written.starts_with("#") { 4 } else { 3 }
+    expect parse(list) fails Mistake { line_number, .. } and line_number == line
+  }
+}
+
 test "a menu goes above the first household, and may be all that there is" {
   list = parse("# Dinner\n\n= fish | beef\n@ Elm St\n  Ann")
   expect list.menu == ["fish", "beef"]

@@ -62,6 +62,19 @@ spec fn kind_of(written: [u8]) -> Kind? {
   if visible_part(written).starts_with("+") { :plus_one } else { :guest }
 }
 
+// Whether there's an `@` that's followed by a space, a tab or the line's end.
+pub spec fn has_household_sign(written: [u8]) -> Bool {
+  any at, byte in written { byte == '@' and is_gap_or_end(written[at + 1..]) }
+}
+
+spec fn is_gap_or_end(rest: [u8]) -> Bool {
+  rest.size == 0 or (utf8_whole(rest, 0) and is_space(utf8_point(rest, 0)))
+}
+
+spec fn is_space(code: Int) -> Bool {
+  0 <= code <= 0x10_ffff and Char.of(u32(code)) is some(char) and char.is_space()
+}
+
 // FORMAT.md's rule for comments. It looks up from a person's line as far as their household or
 // guest, for the number of a comment that mustn't lie between them.
 spec fn comment_cutting_off(kind: Kind, above: [Str]) -> Int? {
@@ -70,7 +83,9 @@ spec fn comment_cutting_off(kind: Kind, above: [Str]) -> Int? {
     :menu | :household => return none
     :guest => {
       if kind_of(last) == :household { return none }
-      if is_comment(last) and text_of(last).starts_with("@") { return above.size }
+      if is_comment(last) and (text_of(last).starts_with("@") or has_household_sign(last)) {
+        return above.size
+      }
     }
     :plus_one => {
       if kind_of(last) == :guest { return none }

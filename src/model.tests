@@ -26,14 +26,15 @@ table Dish     | written: Str  | shown: Str {
   tbd          | "tbd"         | "undecided"
 }
 
-table Note  | written: Str | shown: Str? {
-  blank     | ""           | none
-  invisible | "\u{200b}"   | none
-  allergy   | "No \t NUTS" | "No NUTS"
-  dish      | "beef"       | "beef"
-  reply     | "yes"        | "yes"
-  refusal   | "No."        | "No."
-  dash      | "-"          | "-"
+table Note  | written: Str    | shown: Str? {
+  blank     | ""              | none
+  invisible | "\u{200b}"      | none
+  allergy   | "No \t NUTS"    | "No NUTS"
+  dish      | "beef"          | "beef"
+  reply     | "yes"           | "yes"
+  refusal   | "No."           | "No."
+  dash      | "-"             | "-"
+  email     | "p@example.com" | "p@example.com"
 }
 
 table Placeholder | written: Str {
@@ -64,6 +65,9 @@ table Filler | written: Str?           | comment_text: Str? {
   bare       | "#"                     | ""
   household  | "# @ 9 Old Road"        | "@ 9 Old Road"
   twice      | "## #\t@"               | "@"
+  moved      | "# moved: @ 9 Old Road" | "moved: @ 9 Old Road"
+  joined     | "#+ Zed@"               | "+ Zed@"
+  email      | "# zed@example.com"     | "zed@example.com"
   guest      | "   # Zed | yes | beef" | "Zed | yes | beef"
   plus_one   | "\t #+ ? | yes | beef"  | "+ ? | yes | beef"
 }
@@ -176,7 +180,9 @@ fn first_left_behind(lines: [Text]) -> (Int, Int)? {
       if Filler.all.first_where(filler => filler.written == lines[above]) is some(filler) {
         text = filler.comment_text else continue
         if is_plus_one and not text.starts_with("+") { return (at, above) }
-        if not is_plus_one and text.starts_with("@") { return (at, above) }
+        if not is_plus_one and (text.starts_with("@") or "{text} ".contains("@ ")) {
+          return (at, above)
+        }
       } else if lines[above].starts_with("@") {
         break
       } else if is_plus_one and not lines[above].trim_start().starts_with("+") {
