@@ -25,6 +25,10 @@ one space. A comment needs a line of its own: `#` is ordinary text in an address
 a person's line or the menu's. Control characters other than tabs are refused everywhere, and so are
 the hidden marks that change the direction of text. Lines may end with LF or CR LF.
 
+An `@` that's followed by a space, a tab or the line's end may be a household's, as when two lists
+are joined with no newline between them. One on a person's line stops the run there. An e-mail
+address, such as `ann@example.com`, is fine on a person's line and in a comment.
+
 ## Indentation
 1. A household is at the margin, and has at least one guest. The menu is at the margin too.
 2. A guest is indented, beneath a household. Every guest in the file is indented like the first.
@@ -32,7 +36,8 @@ the hidden marks that change the direction of text. Lines may end with LF or CR 
    is indented like the first. A guest may have several.
 4. Any width will do, but a file is indented with only spaces or only tabs.
 5. No comment lies between a plus-one and their guest, unless its text begins with `+`.
-6. No comment whose text begins with `@` lies between a guest and their household.
+6. No comment lies between a guest and their household if its text begins with `@`, or if it has an
+   `@` anywhere that may be a household's, as in `# moved: @ 9 Oak Road`.
 
 A comment's text is what follows its leading `#` signs and blanks, in any mix. Apart from rules 5
 and 6, comments are ignored.

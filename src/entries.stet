@@ -175,6 +175,11 @@ pub fn read(line: Line) -> Entry {
       }
   }
 
+  // This comes first, as the fields of two lines that were joined would be misread.
+  if line.kind is :guest | :plus_one and lines.may_hold_household(line.text) {
+    fail line.mistake(:trailing_household)
+  }
+
   fields = fields_of(line)
   match line.kind {
     :menu => :menu(read_dishes(line, fields.filter(field => not is_blank(field))))

@@ -174,7 +174,7 @@ pub fn split(file: [u8]) -> List<Line> {
     if content.is_empty() { continue }
     if content.starts_with("#") {
       comment = comment_text(written)
-      if comment.starts_with("@") { hidden_household = number }
+      if comment.starts_with("@") or may_hold_household(written) { hidden_household = number }
       if not comment.starts_with("+") { hidden_guest = number }
       continue
     }
@@ -236,6 +236,23 @@ fn comment_text(written: Str) -> Str {
     visible = split_blanks(rest).1
     rest = visible.strip_prefix("#") else return visible
   }
+}
+
+// An `@` with more text straight after it, as in an e-mail address, isn't taken for a household's.
+pub fn may_hold_household(text: Str) -> Bool {
+  claim result == has_household_sign(text)
+
+  for at, byte in text.bytes {
+    if byte == '@' and is_empty_or_spaced(text[at + 1..]) { return true }
+  }
+
+  false
+}
+
+fn is_empty_or_spaced(rest: Str) -> Bool {
+  claim result == is_gap_or_end(rest)
+
+  rest.chars.first()?.is_space() else true
 }
 
 fn split_marker(content: Str) -> (Kind, Str) {
