@@ -546,3 +546,14 @@ test "a household that's joined on to a person's line stops the run" with scenar
     }
   })
 }
+
+test "a remark at the end of a household's line stops the run" with scenarios {
+  list =
+    "@ 9 Oak Road | Apt # 4\n  Di Park\n@ 1 Elm Street # only invite if we have room\n  Ann Lee\n"
+  with_tool(() => {
+    expect run_command("-", input: list) == CommandResult {
+      exit_code: 1,
+      stderr: "guestlist: line 3: a comment (#) needs a line of its own\n",
+    }
+  })
+}
