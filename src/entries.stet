@@ -129,7 +129,7 @@ pub fn read(line: Line) -> Entry {
   spec written = fields_of(line)
   claim succeeds == match line.kind {
     :menu => is_valid_menu(written.filter(field => not is_blank(field)))
-    :household => true
+    :household => not lines.has_remark(line.text)
     :guest => is_valid_name(written[0])
       and not is_unnamed(wording(written[0]))
       and is_valid_rsvp(written[1..])

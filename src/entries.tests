@@ -53,6 +53,33 @@ test "a later yes or no is address, even after a blank field" {
   expect entry("@ yes | no") == :household(1, :accepted, ["no"])
 }
 
+table Token | written: Str | shape: Str {
+  sign      | "#"          | "#"
+  space     | " "          | " "
+  tab       | "\t"         | " "
+  no_break  | "\u{a0}"     | " "
+  letter    | "B"          | "a"
+  chinese   | "李"         | "a"
+  digit     | "4"          | "."
+  bracket   | "("          | "."
+  bar       | "|"          | "."
+}
+
+test "a household's line is refused exactly when a # has a gap and then a letter after it" (
+  tokens: List<Token>,
+) {
+  rest = tokens.map(token => "{token.written}").join("")
+  shape = single_spaced(tokens.map(token => "{token.shape}"))
+  for start in ["@", "@ yes ", "@ no | Elm St"] {
+    expect refusal("{start}{rest}")
+      == if shape.contains("# a") {
+        "line 1: a comment (#) needs a line of its own"
+      } else {
+        "accepted"
+      }
+  }
+}
+
 test "a menu has a dish for each field that isn't blank, spelled as a meal is" {
   expect entry("= Fish | beef || Veg  Curry | \u{200b} | Weißwurst |")
     == :menu(["fish", "beef", "veg curry", "weisswurst"])

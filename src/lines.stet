@@ -71,6 +71,30 @@ spec fn is_gap_or_end(rest: [u8]) -> Bool {
   rest.size == 0 or (utf8_whole(rest, 0) and is_space(utf8_point(rest, 0)))
 }
 
+// Whether there's a `#` that's followed by spaces or tabs, and then a letter.
+pub spec fn has_remark(written: [u8]) -> Bool {
+  any at, byte in written { byte == '#' and is_gap_and_letter(written[at + 1..]) }
+}
+
+spec fn is_gap_and_letter(written: [u8]) -> Bool {
+  rest = after_gap(written)
+  0 < rest.size < written.size and utf8_whole(rest, 0) and is_letter(utf8_point(rest, 0))
+}
+
+spec fn after_gap(written: [u8]) -> [u8] {
+  decreases written.size
+
+  if written.size > 0 and utf8_whole(written, 0) and is_space(utf8_point(written, 0)) {
+    after_gap(written[utf8_width(written[0])..])
+  } else {
+    written
+  }
+}
+
+spec fn is_letter(code: Int) -> Bool {
+  0 <= code <= 0x10_ffff and Char.of(u32(code)) is some(char) and unicode.is_letter(char)
+}
+
 spec fn is_space(code: Int) -> Bool {
   0 <= code <= 0x10_ffff and Char.of(u32(code)) is some(char) and char.is_space()
 }
