@@ -21,9 +21,12 @@ A line's first visible character says what it is.
 | anything else | a guest in the nearest household above | `NAME \| REPLY \| MEAL \| NOTE` |
 
 Blank lines are ignored. So are spaces and tabs around a field, and a run of them inside a field is
-one space. A comment needs a line of its own: `#` is ordinary text in an address, and is refused on
-a person's line or the menu's. Control characters other than tabs are refused everywhere, and so are
-the hidden marks that change the direction of text. Lines may end with LF or CR LF.
+one space. Control characters other than tabs are refused everywhere, and so are the hidden marks
+that change the direction of text. Lines may end with LF or CR LF.
+
+A comment needs a line of its own, so a `#` is refused on a person's line or the menu's. On a
+household's line, it's refused if it's followed by spaces or tabs and then a letter, of any script.
+Any other `#` there is address, as in `Apt #4`, `Apt # 4` and `Unit #B`.
 
 An `@` that's followed by a space, a tab or the line's end may be a household's, as when two lists
 are joined with no newline between them. One on a person's line stops the run there. An e-mail

@@ -48,7 +48,7 @@
 - The message about a meal that isn't on the menu shows the meal and the dishes as the totals do, in
   lower case.
 - A blank first field on a household's line is still its first, so the yes in `@ | yes` is address.
-- Any kind of space after an `@`, such as a no-break space, counts as a space.
+- Any kind of space after an `@` or a `#`, such as a no-break space, counts as a space.
 - An `@` that may be a household's is reported ahead of any other mistake in that person's fields,
   but after any unclear indentation in the list.
 - A household's line gets one warning, however many of its later fields are `yes` or `no`.

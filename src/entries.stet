@@ -184,6 +184,7 @@ pub fn read(line: Line) -> Entry {
   match line.kind {
     :menu => :menu(read_dishes(line, fields.filter(field => not is_blank(field))))
     :household => {
+      if lines.ends_in_comment(line.text) { fail line.mistake(:trailing_comment) }
       reply = household_reply(fields[0])
       address = if reply == :awaited { fields[..] } else { fields[1..] }
       :household(line.number, reply, address.filter(field => not is_blank(field)))

@@ -279,6 +279,24 @@ fn is_empty_or_spaced(rest: Str) -> Bool {
   rest.chars.first()?.is_space() else true
 }
 
+// An address can have a `#` too, as in "Apt #4", "Apt # 4" and "Unit #B".
+pub fn ends_in_comment(text: Str) -> Bool {
+  claim result == has_remark(text)
+
+  for at, byte in text.bytes {
+    if byte == '#' and is_spaced_word(text[at + 1..]) { return true }
+  }
+
+  false
+}
+
+fn is_spaced_word(text: Str) -> Bool {
+  claim result == is_gap_and_letter(text)
+
+  (gap, rest) = unicode.split_prefix_where(text, char => char.is_space())
+  not gap.is_empty() and rest.chars.first() is some(char) and unicode.is_letter(char)
+}
+
 fn split_marker(content: Str) -> (Kind, Str) {
   if content.strip_prefix("=") is some(dishes) { return (:menu, dishes) }
   if content.strip_prefix("@") is some(address) { return (:household, address) }
