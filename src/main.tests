@@ -557,3 +557,24 @@ test "a remark at the end of a household's line stops the run" with scenarios {
     }
   })
 }
+
+const reply_as_address = "warning: the first field looks like a reply, but is taken as part of "
+  + "the address. Write @ REPLY | ADDRESS, where REPLY is just yes or no"
+
+test "a first field that only looks like a reply stays address, with a warning" with scenarios {
+  (fields, address) = each(
+    ("yes, 12 Elm Street", "yes, 12 Elm Street"),
+    ("no 9 Oak Road", "no 9 Oak Road"),
+    ("Yes! | 12 Elm Street", "Yes!\n12 Elm Street"),
+    ("? | 12 Elm Street", "?\n12 Elm Street"),
+  )
+
+  list = "@ No. 10 Mill Lane\n  Di Park | yes | fish\n@ {fields}\n  Ann Lee\n"
+  with_tool(() => {
+    expect run_command("-", input: list) == CommandResult {
+      stdout: "ENVELOPES\n\nDi Park\nNo. 10 Mill Lane\n\nAnn Lee\n{address}\n\n"
+        + "MEALS\n\nfish       1\nundecided  0\nTotal      1\n",
+      stderr: "guestlist: line 3: {reply_as_address}\n",
+    }
+  })
+}
