@@ -220,3 +220,39 @@ test "no other field of a household's line gets a warning" {
   fields = each("yes", "No | Elm St", "Elm St | ?", "Flat 2 | No. 10", "a | Yes Road | No. | Nome")
   expect warnings("@ {fields}\n  Ann").is_empty()
 }
+
+const reply_as_address = "line 1: warning: the first field looks like a reply, but is taken as "
+  + "part of the address. Write @ REPLY | ADDRESS, where REPLY is just yes or no"
+
+test "a first field gets a warning exactly when it begins with a reply, and isn't just that" (
+  before: Gap?,
+  first: Word,
+  rest: List<(Gap, Word)>,
+) {
+  field = "{before?.written else ""}{first.written}{phrase(rest)}"
+  is_alone = before is none | some(:space) and rest.is_empty()
+  expected: List<Text> = if first.is_reply() and not is_alone { [reply_as_address] } else { [] }
+  expect warnings("@ {field} | Salem\n  Ann") == expected
+
+  // Any later field that has more than a reply in it is plain address.
+  for start in ["", "\u{200b}", "yes", "Elm St"] {
+    expect warnings("@ {start} | {field} Road\n  Ann").is_empty()
+  }
+}
+
+test "only No. with a full stop and a number is taken for a house's number" (number: u16) {
+  for start in ["No. ", "No.", "NO.\t ", "no.\u{a0}", "(No. ", "No. ７"] {
+    for rest in ["", "b", " Mill Lane"] {
+      expect warnings("@ {start}{number}{rest}\n  Ann").is_empty()
+    }
+  }
+
+  for start in ["No ", "No, ", "Yes. ", "No. Flat ", "No. | ", "yes, No. "] {
+    expect warnings("@ {start}{number} Mill Lane\n  Ann") == [reply_as_address]
+  }
+}
+
+test "a ? gets that warning only if it's the whole of the first field" {
+  expect warnings("@{each("?", " ? | Elm St", " \u{200b}? |")}\n  Ann") == [reply_as_address]
+  expect warnings("@ {each("? Elm St", "??", "| ?", "yes | ?")}\n  Ann").is_empty()
+}
