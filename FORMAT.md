@@ -165,3 +165,6 @@ These are pointed out on standard error. They don't stop the run or change the t
 - A named plus-one is counted, though their guest hasn't accepted.
 - A field of a household's line, other than the first, is just `yes` or `no`. It stays in the
   address, since a household's reply goes first.
+- A household's first field isn't a reply, but is just `?`, or its first word is `yes` or `no`, with
+  punctuation taken as a space, as in `@ yes, 12 Elm Street`. It stays in the address. `No.` followed
+  by a number, as in `No. 10 Mill Lane` or `No.10`, gets no warning.

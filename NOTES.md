@@ -51,4 +51,7 @@
 - Any kind of space after an `@` or a `#`, such as a no-break space, counts as a space.
 - An `@` that may be a household's is reported ahead of any other mistake in that person's fields,
   but after any unclear indentation in the list.
-- A household's line gets one warning, however many of its later fields are `yes` or `no`.
+- A household's line gets one warning for its later fields, however many of them are `yes` or `no`.
+  Any warning about its first field comes before that one.
+- After `No.`, anything that begins with a digit of any script is a number, such as `10b`. Without
+  the full stop, `No 10 Mill Lane` gets the warning.

@@ -15,7 +15,7 @@ pub data PlusOne { line_number: Int, name: Text?, rsvp: Rsvp }
 // Dishes are in the same form as meals.
 pub type Entry =
   | menu(dishes: List<Text>)
-  | household(line_number: Int, reply: Reply, address: List<Text>)
+  | household(line_number: Int, first_field: Text, reply: Reply, address: List<Text>)
   | guest(Guest)
   | plus_one(PlusOne)
 
@@ -80,7 +80,7 @@ spec fn has_last_word(words: [u8], last: [u8]) -> Bool {
 // Whether someone would take their household's reply, though their own line seems to decline.
 pub spec fn follows_despite_no(entry: Entry) -> Bool {
   match entry {
-    :menu(_) | :household(_, _, _) => false
+    :menu(_) | :household(_, _, _, _) => false
     :guest(guest) => guest.rsvp.follows_household and says_no(guest.name, guest.rsvp)
     :plus_one(plus_one) => plus_one.rsvp.follows_household and says_no(plus_one.name, plus_one.rsvp)
   }
@@ -123,7 +123,10 @@ pub spec fn all_differ(names: [Text]) -> Bool {
 
 pub fn read(line: Line) -> Entry {
   claim if succeeds { (result is :menu(_)) == (line.kind == :menu) }
-  claim if succeeds { (result is :household(_, _, _)) == (line.kind == :household) }
+  claim if succeeds {
+    (result is :household(_, _, _, _)) == (line.kind == :household)
+  }
+
   claim if succeeds { (result is :guest(_)) == (line.kind == :guest) }
 
   spec written = fields_of(line)
@@ -148,8 +151,9 @@ pub fn read(line: Line) -> Entry {
       and all_differ(dishes)
   }
 
-  claim if succeeds and result is :household(line_number, reply, address) {
+  claim if succeeds and result is :household(line_number, first_field, reply, address) {
     line_number == line.number
+      and first_field == written[0]
       and (reply == :accepted) == (key(written[0]) == "yes")
       and (reply == :declined) == (key(written[0]) == "no")
       and if key(written[0]) is "yes" | "no" {
@@ -187,7 +191,7 @@ pub fn read(line: Line) -> Entry {
       if lines.ends_in_comment(line.text) { fail line.mistake(:trailing_comment) }
       reply = household_reply(fields[0])
       address = if reply == :awaited { fields[..] } else { fields[1..] }
-      :household(line.number, reply, address.filter(field => not is_blank(field)))
+      :household(line.number, fields[0], reply, address.filter(field => not is_blank(field)))
     }
     :guest => {
       name_words = wording(fields[0])
@@ -237,7 +241,7 @@ fn without_case(text: Str) -> Text {
 
 // A field's key with its punctuation taken as spaces, so that "(T.B.D.)" is "t b d". Closing the
 // gaps up would take the name "T. Ba" for a placeholder.
-fn wording(field: Str) -> Text { without_punctuation(key(field)) }
+pub fn wording(field: Str) -> Text { without_punctuation(key(field)) }
 
 fn without_punctuation(text: Str) -> Text {
   tidy(unicode.split_where(text, is_punctuation).join(" "))

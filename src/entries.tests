@@ -19,14 +19,14 @@ fn refusal(line: Str) -> Text {
 
 test "an address has a line for each field that isn't blank" {
   expect entry("@ 12  Elm St #4 || Salem, OR |")
-    == :household(1, :awaited, ["12 Elm St #4", "Salem, OR"])
-  expect entry("@") == :household(1, :awaited, [])
+    == :household(1, "12 Elm St #4", :awaited, ["12 Elm St #4", "Salem, OR"])
+  expect entry("@") == :household(1, "", :awaited, [])
 }
 
 test "an address line that shows nothing is blank" {
-  expect entry("@ \u{200b}") == :household(1, :awaited, [])
+  expect entry("@ \u{200b}") == :household(1, "\u{200b}", :awaited, [])
   expect entry("@ Elm St | \u{feff} \u{200b} | Salem")
-    == :household(1, :awaited, ["Elm St", "Salem"])
+    == :household(1, "Elm St", :awaited, ["Elm St", "Salem"])
 }
 
 test "a household's first field is its reply if it's yes or no, in any case" {
@@ -38,19 +38,20 @@ test "a household's first field is its reply if it's yes or no, in any case" {
     (" No ", Reply.declined),
   )
 
-  expect entry("@{word}") == :household(1, reply, [])
-  expect entry("@{word}| Elm St || Salem") == :household(1, reply, ["Elm St", "Salem"])
+  expect entry("@{word}") == :household(1, word.trim(), reply, [])
+  expect entry("@{word}| Elm St || Salem") == :household(1, word.trim(), reply, ["Elm St", "Salem"])
 }
 
 test "any other first field is address" {
   first = each("No. 10 Mill Lane", "?", "No.", "yes!", "yes no", "Yes Road", "Nome")
-  expect entry("@ {first} | Salem") == :household(1, :awaited, [first, "Salem"])
+  expect entry("@ {first} | Salem") == :household(1, first, :awaited, [first, "Salem"])
 }
 
 test "a later yes or no is address, even after a blank field" {
-  expect entry("@ Elm St | Yes") == :household(1, :awaited, ["Elm St", "Yes"])
-  expect entry("@ {each("", "\u{200b}")} | yes") == :household(1, :awaited, ["yes"])
-  expect entry("@ yes | no") == :household(1, :accepted, ["no"])
+  expect entry("@ Elm St | Yes") == :household(1, "Elm St", :awaited, ["Elm St", "Yes"])
+  blank = each("", "\u{200b}")
+  expect entry("@ {blank} | yes") == :household(1, blank, :awaited, ["yes"])
+  expect entry("@ yes | no") == :household(1, "yes", :accepted, ["no"])
 }
 
 table Token | written: Str | shape: Str {

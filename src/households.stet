@@ -9,7 +9,14 @@ import ./mistakes { Mistake }
 // A guest, and the companions that they may bring.
 pub data Party { guest: Guest, plus_ones: List<PlusOne> }
 
-pub data Household { line_number: Int, reply: Reply, address: List<Text>, parties: List<Party> }
+// `first_field` is kept for the warnings, even if it's blank or is the reply.
+pub data Household {
+  line_number: Int,
+  first_field: Text,
+  reply: Reply,
+  address: List<Text>,
+  parties: List<Party>,
+}
 
 pub data GuestList { menu: List<Text>?, households: List<Household> }
 
@@ -124,8 +131,11 @@ spec fn menu_written_out(offered: List<Text>?) -> [Entry] {
 
 spec fn households_written_out(households: [Household]) -> [Entry] {
   households.flat_map(
-    household => [Entry.household(household.line_number, household.reply, household.address)]
-      + parties_written_out(household.parties)
+    household => [
+      Entry.household(
+        household.line_number, household.first_field, household.reply, household.address,
+      ),
+    ] + parties_written_out(household.parties)
   )
 }
 
@@ -141,7 +151,7 @@ spec fn has_place_for_everyone(list: [Entry]) -> Bool {
   every at, entry in list {
     match entry {
       :menu(_) => at == 0
-      :household(_, _, _) => true
+      :household(_, _, _, _) => true
       :guest(_) => at > 0 and list[at - 1] is not :menu(_)
       :plus_one(_) => at > 0 and list[at - 1] is :guest(_) | :plus_one(_)
     }
@@ -165,8 +175,8 @@ fn nest(list: [Entry]) -> GuestList {
 
     match entry {
       :menu(dishes) => offered = dishes
-      :household(line_number, reply, address) =>
-        households.push(Household { line_number, reply, address, parties: [] })
+      :household(line_number, first_field, reply, address) =>
+        households.push(Household { line_number, first_field, reply, address, parties: [] })
       :guest(guest) => {
         edit household = households.last() else panic("a guest has no household")
         household.parties.push(Party { guest, plus_ones: [] })

@@ -8,6 +8,10 @@ import ./meals
 pub fn about(households: [Household]) -> List<Text> {
   var review = Review {}
   for household in households {
+    if household.reply == :awaited {
+      review.check_first_field(household.line_number, household.first_field)
+    }
+
     review.check_address(household.line_number, household.address)
     for party in household.parties {
       guest = party.guest
@@ -32,6 +36,25 @@ pub fn about(households: [Household]) -> List<Text> {
 }
 
 type Review { first_line_by_name: Map<Text, Int> = Map(), warnings: List<Text> = [] }
+
+fn Review.check_first_field(edit self, line_number: Int, field: Str) {
+  field_key = entries.key(field)
+  begins_with_reply = entries.wording(field).cut(' ').0 is "yes" | "no"
+  if field_key == "?" or (begins_with_reply and not begins_with_house_number(field_key)) {
+    @warn(
+      line_number,
+      "the first field looks like a reply, but is taken as part of the address. "
+        + "Write @ REPLY | ADDRESS, where REPLY is just yes or no",
+    )
+  }
+}
+
+// As in "No. 10 Mill Lane" or "(No.10)".
+fn begins_with_house_number(field_key: Str) -> Bool {
+  (_, from_first_word) = unicode.split_prefix_where(field_key, char => not unicode.is_letter(char))
+  rest = from_first_word.strip_prefix("no.") else return false
+  rest.trim_start().chars.first() is some(char) and unicode.is_digit(char)
+}
 
 // A yes or no in the first field was taken as the reply, so any that's in the address came later.
 fn Review.check_address(edit self, line_number: Int, address: [Text]) {

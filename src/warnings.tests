@@ -201,15 +201,8 @@ test "a named plus-one's warning goes by the replies that they and their guest t
 }
 
 test "a later field that's just yes or no gets one warning, at its household's line" {
-  fields = each(
-    "Elm St | yes",
-    "Elm St |NO| Salem",
-    "| yes",
-    "yes | no",
-    "? | Yes",
-    "a | yes | no",
-    "a | N\u{ad}o",
-  )
+  fields =
+    each("Elm St | yes", "Elm St |NO| Salem", "| yes", "yes | no", "a | yes | no", "a | N\u{ad}o")
   expect warnings("@ a\n  Ann\n\n@ {fields}\n  Ann") == [
     "line 4: warning: this yes or no is taken as part of the address. A household's reply goes first: @ REPLY | ADDRESS",
     "line 5: warning: Ann is also on line 2, and is taken to be a different person",
@@ -255,4 +248,11 @@ test "only No. with a full stop and a number is taken for a house's number" (num
 test "a ? gets that warning only if it's the whole of the first field" {
   expect warnings("@{each("?", " ? | Elm St", " \u{200b}? |")}\n  Ann") == [reply_as_address]
   expect warnings("@ {each("? Elm St", "??", "| ?", "yes | ?")}\n  Ann").is_empty()
+}
+
+test "a doubtful first field and a later yes get a warning each" {
+  expect warnings("@ ? | Yes\n  Ann") == [
+    reply_as_address,
+    "line 1: warning: this yes or no is taken as part of the address. A household's reply goes first: @ REPLY | ADDRESS",
+  ]
 }
