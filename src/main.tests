@@ -578,3 +578,14 @@ test "a first field that only looks like a reply stays address, with a warning" 
     }
   })
 }
+
+test "a reminder that isn't a comment is still a person, with a warning" with scenarios {
+  reminder = each("// Bob Lee", "(ask Mum about the kids)")
+  with_tool(() => {
+    expect run_command("-", input: "@ yes | 1 Elm Street\n  Ann Lee\n  {reminder}\n")
+      == CommandResult {
+        stdout: "ENVELOPES\n\nAnn Lee and {reminder}\n1 Elm Street\n\nMEALS\n\nundecided  2\nTotal      2\n",
+        stderr: "guestlist: line 3: warning: this doesn't begin with a letter, but is taken to be a person. A comment begins with #\n",
+      }
+  })
+}
