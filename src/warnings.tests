@@ -256,3 +256,46 @@ test "a doubtful first field and a later yes get a warning each" {
     "line 1: warning: this yes or no is taken as part of the address. A household's reply goes first: @ REPLY | ADDRESS",
   ]
 }
+
+const not_a_letter =
+  "warning: this doesn't begin with a letter, but is taken to be a person. A comment begins with #"
+
+table Opening | written: Str | is_letter: Bool? {
+  capital     | "B"          | true
+  accented    | "É"          | true
+  decomposed  | "e\u{301}"   | true
+  chinese     | "李"         | true
+  arabic      | "ع"          | true
+  okina       | "ʻ"          | true
+  bracket     | "("          | false
+  slash       | "/"          | false
+  dash        | "\u{2014}"   | false
+  semicolon   | ";"          | false
+  apostrophe  | "’"          | false
+  picture     | "🎉"         | false
+  zero_width  | "\u{200b}"   | none
+  space       | " "          | none
+}
+
+test "a named person gets the comment warning exactly when what shows first isn't a letter" (
+  openings: List<Opening>,
+) {
+  name = openings.map(opening => "{opening.written}").join("") + "Bob"
+  begins_with_letter = openings.filter_map(opening => opening.is_letter).first() else true
+  expected: List<Text> = if begins_with_letter { [] } else { ["line 3: {not_a_letter}"] }
+
+  // Anything that doesn't show would be part of a guest's indentation.
+  guest = "  {unicode.trim_where(name, char => char is ' ' | '\u{200b}')}"
+  for household in ["yes", "no", "Elm St"] {
+    for line in [guest[..], "    +{name}"] {
+      for rest in ["", " | yes | (fish)", " | no"] {
+        expect warnings("@ {household}\n  Ann | yes\n{line}{rest}") == expected
+      }
+    }
+  }
+}
+
+test "an unnamed plus-one never gets the comment warning" {
+  expect warnings("@ yes\n  Ann\n    +{each("", " ?", "1", " (Guest)", " [TBC]", " <date>")}")
+    .is_empty()
+}
