@@ -79,6 +79,13 @@ fn Review.check_person(edit self, line_number: Int, name: Text?, rsvp: Rsvp, is_
   }
 
   written = name else return
+  if name_key.chars.first() is some(first) and not unicode.is_letter(first) {
+    @warn(
+      line_number,
+      "this doesn't begin with a letter, but is taken to be a person. A comment begins with #",
+    )
+  }
+
   if written.chars.any(unicode.is_digit) {
     @warn(line_number, "this name has a digit in it. An address belongs on the @ line")
   }

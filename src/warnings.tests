@@ -90,8 +90,10 @@ test "a named person gets the address warning exactly when their name has a digi
 }
 
 test "a title with a digit gets the address warning, and an unnamed plus-one doesn't" {
-  expect warnings("@ a\n  2nd Lt. Lee\n    +1\n    + plus 1\n    + Guest 2\n    + Guest 2")
-    == ["line 2: warning: this name has a digit in it. An address belongs on the @ line"]
+  expect warnings("@ a\n  2nd Lt. Lee\n    +1\n    + plus 1\n    + Guest 2\n    + Guest 2") == [
+    "line 2: {not_a_letter}",
+    "line 2: warning: this name has a digit in it. An address belongs on the @ line",
+  ]
 }
 
 table Word    | written: Str | is_yes: Bool {
