@@ -1,10 +1,7 @@
 # Notes
 
 ## Open questions about the spec
-- The ticket for a household's reply says that under a yes, everyone with a blank reply is counted.
-  SPEC.md counts an unnamed plus-one only if their own guest has accepted, which is rule 1 below, so
-  that wins. Under `@ yes`, an unnamed plus-one isn't counted if their guest wrote `no`, and is
-  awaited if their guest wrote `?`. Is that what's wanted?
+None.
 
 ## Rules that must always hold
 1. An unnamed plus-one, however written among FORMAT.md's words, gets a meal only if they're marked
