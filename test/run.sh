@@ -74,6 +74,21 @@ tail -n 4 out | diff expected -
 grep -qx 'Awaited: 233331' out
 grep -qx 'At most: 399997' out
 
+# Every line nearly has a slip that would stop the run, and two in three get a warning.
+awk 'BEGIN {
+  for (n = 1; n <= 100000; n++) {
+    print "@ yes, " n " Elm Street | Apt # (rear)"
+    print "  # ann@example.com"
+    print "  (Ann " n ") | | no fish | ann@example.com"
+  }
+}' | tr 0-9 a-j > doubtful.txt
+
+"$PROGRAM" --caterer doubtful.txt > out 2> err
+test "$(grep -c 'where REPLY is just yes or no$' err)" = 100000
+test "$(grep -c 'A comment begins with #$' err)" = 100000
+test "$(wc -l < err)" -eq 200000
+grep -qx 'Awaited: 100000' out
+
 # One slip on the very last line stops the run, with nothing printed.
 echo '   Cy | yes' >> guests.txt
 code=0
