@@ -158,8 +158,8 @@ These are pointed out on standard error. They don't stop the run or change the t
 
 - A name is listed twice. Each line is taken to be a different person.
 - A name has `and` or `&` in it. A line is only ever one person.
-- A named person's name doesn't begin with a letter, of any script, as in `// Bob Lee`. They're still
-  a person, since a comment begins with `#`. `+ (Guest)` is unnamed, and gets no warning.
+- A named person's name doesn't begin with a letter, of any script, as in `// Bob Lee`. They're
+  still a person, since a comment begins with `#`. `+ (Guest)` is unnamed, and gets no warning.
 - A named person has a digit in their name. It may be part of an address, which belongs on the `@`
   line.
 - Someone isn't counted and has no `yes` or `no` as the reply on their own line, but has the word
@@ -168,5 +168,5 @@ These are pointed out on standard error. They don't stop the run or change the t
 - A field of a household's line, other than the first, is just `yes` or `no`. It stays in the
   address, since a household's reply goes first.
 - A household's first field isn't a reply, but is just `?`, or its first word is `yes` or `no`, with
-  punctuation taken as a space, as in `@ yes, 12 Elm Street`. It stays in the address. `No.` followed
-  by a number, as in `No. 10 Mill Lane` or `No.10`, gets no warning.
+  punctuation taken as a space, as in `@ yes, 12 Elm Street`. It stays in the address. `No.`
+  followed by a number, as in `No. 10 Mill Lane` or `No.10`, gets no warning.

@@ -38,8 +38,8 @@ None.
 - If several comments leave a person unclear, the message names the nearest. If their line is also
   wrongly indented, or has no guest or household above it, the message says that instead.
 - A digit of any script, such as ７, gets a name the warning about an address.
-- A name begins with its first visible character. "2nd Lt. Lee" gets both the warning about a comment
-  and the one about an address.
+- A name begins with its first visible character. "2nd Lt. Lee" gets both the warning about a
+  comment and the one about an address.
 - "Guest2", with no space, is an unnamed plus-one.
 - Only a blank note is no note. One that's `-`, `?` or `tbc` is printed as it's written.
 - A second menu, or one below a household, is reported after any unclear indentation, and ahead of

@@ -69,7 +69,11 @@ gives this sheet, whose last line is the total if every missing reply is yes:
 
 If you comment out a guest or a household, comment out the people beneath them too. Anyone who's
 left behind counts as unclear indentation, and so does a plus-one with an ordinary comment between
-them and their guest.
+them and their guest. So does a guest below a comment that may be their household, such as
+`# moved: @ 9 Oak Road`.
+
+The run also stops at a `yes` or `no` that's outside a blank reply's field, as in `Cy Lee, no`, at
+what may be a household's `@` on a person's line, and at a comment on a household's line.
 
 Unclear indentation or any other mistake in the list is reported with its line number, and stops the
 run with exit code 1. A wrong argument or an unreadable file exits with 2, and output that can't be
@@ -81,22 +85,38 @@ written with 3. Warnings, such as for a name that's listed twice, go to standard
   its own yes, with a warning if the guest hasn't accepted.
 - An address that wraps on to an indented line is read as a guest. One with a digit, such as
   "Salem, OR 97301", gets a warning, or stops the run if it begins with a number. A wrapped line
-  with no digit isn't noticed.
+  with no digit isn't noticed, if it begins with a letter. Under a household's yes, a wrapped
+  address gets a meal.
+- A misplaced `no` is noticed only if it ends the name, or is the whole meal or note, and the reply
+  is blank or left out. Under a household's yes, `Cy Lee, no thanks`, `Cy Lee (declined)` and
+  `Cy Lee | | no, sorry` each get a meal, with no warning.
+- A household's `@` with no space after it isn't noticed in the middle of a line. After
+  `# moved: @9 Oak Road` or `# moved: 9 Oak Road`, its guests join the household above. Nor is an
+  `@` noticed in the middle of a household's line.
+- A remark on a household's line is noticed only if it has a `#`, a space and then a letter.
+  `#maybe`, `# 2nd choice`, `# (maybe)` and `(if we have room)` are printed on the envelope.
+- A household's reply in other words, or after its address in the same field, is printed as address
+  with no warning, as in `@ coming | 12 Elm Street` or `@ 12 Elm Street, yes`. So is
+  `@ No. 9 Oak Road`, even if it was meant as a no.
+- A reminder that begins with a letter, such as `ask Mum about the kids`, is a person, with no
+  warning. One that gets the warning is still a person. Under a household's yes, both get a meal.
 
 ## What's proved
 These hold for every file, all the way from reading it to printing the report (the envelopes and
-totals) or the sheet. They go by what's written, as FORMAT.md reads it: a `no` outside the reply's
-field isn't a reply, and a wrapped address is a guest. They rely on the first three jobs under
+totals) or the sheet. They go by what's written, as FORMAT.md reads it: a `no` among a note's other
+words isn't a reply, and a wrapped address is a guest. They rely on the first three jobs under
 "What's only tested".
 
 **Reading the list**
 - A list is accepted exactly when it follows FORMAT.md's rules for lines, indentation, comments,
-  fields and the menu.
+  fields and the menu. That includes the rules for a misplaced `yes` or `no`, an `@` that may be a
+  household's, and a `#` on a household's line.
 - Nobody is lost, repeated or moved. Every line that isn't blank or a comment becomes the menu, or
   one household or person, under the nearest household or guest above it.
 - If you comment out lines by putting just `#` in front, either the list is refused, or everyone who
-  remains keeps their household and their guest. That doesn't cover adding words: after
-  `# moved: @ 9 Oak Road`, its guests join the household above, with no warning.
+  remains keeps their household and their guest.
+- In a list that's accepted, no comment between a guest and their household has an `@` that's
+  followed by a space, a tab or the line's end, whatever words come before it.
 - Dishes, addresses, names, replies, meals and notes come from their own fields. Only `yes` accepts,
   and only FORMAT.md's placeholders make a plus-one unnamed or a meal undecided.
 - Unclear indentation stops the run, and the message has the number of the first line that's
@@ -112,6 +132,8 @@ field isn't a reply, and a wrapped address is a guest. They rely on the first th
 - Everyone there whose reply is blank or left out takes the household's, and nothing else changes.
   It never replaces a `yes`, `no` or `?` on a person's own line, and never reaches another
   household.
+- Nobody takes it if their own name ends in the word `no`, or their meal or note is just `no`.
+  Splitting a field into words is only tested.
 - It never changes an envelope.
 - A reply that someone takes from their household counts as their own in the menu's check, the
   totals and the sheet.
@@ -159,7 +181,8 @@ The proofs take the first three as given, so a slip there wouldn't fail a proof.
 - Reading the arguments, and opening the file that they name.
 - The wording of messages, including which comment they name, that they reach standard error, and
   the line number in the message for any mistake other than unclear indentation.
-- Warnings.
+- Warnings, including those for a name that doesn't begin with a letter, and for a household's first
+  field that only looks like a reply.
 
 The tests also compare the whole report and the sheet with a plain model on generated lists, and run
 the built program on 100,000 households, 100,000 dishes and a household of 100,000. No rule
