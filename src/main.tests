@@ -589,3 +589,72 @@ test "a reminder that isn't a comment is still a person, with a warning" with sc
       }
   })
 }
+
+test "a list from Windows, indented with tabs, reads like any other" with scenarios {
+  list = "\u{feff}@ 1 Elm Street\r\n\tAnn Lee | yes | Weißwurst\r\n\t\t+1 | yes | WEISSWURST\r\n"
+  with_tool(() => {
+    expect run_command("-", input: list) == CommandResult {
+      stdout: "ENVELOPES\n\nAnn Lee and Guest\n1 Elm Street\n\n"
+        + "MEALS\n\nweisswurst  2\nundecided   0\nTotal       2\n",
+    }
+  })
+}
+
+test "unclear indentation is reported ahead of an earlier line's unknown reply" with scenarios {
+  list = "@ 1 Elm Street\n  Ann Lee | maybe\n@ 9 Oak Road\n   Di Park | yes\n"
+  with_tool(() => {
+    expect run_command("-", input: list) == CommandResult {
+      exit_code: 1,
+      stderr: "guestlist: line 4: unclear indentation: this guest has 3 spaces, but the one on line 2 has 2 spaces\n",
+    }
+  })
+}
+
+test "an address that's split over two household lines stops the run" with scenarios {
+  list = "@ 1 Elm Street\n  Ann Lee | yes\n@ 9 Oak Road\n@ Salem\n  Di Park\n"
+  with_tool(() => {
+    expect run_command("-", input: list) == CommandResult {
+      exit_code: 1,
+      stderr: "guestlist: line 3: this household has no guests. Its whole address goes on one line, split by |\n",
+    }
+  })
+}
+
+test "a menu with nobody beneath it gives a sheet of zeros" with scenarios {
+  with_tool(() => {
+    expect run_command("--caterer -", input: "# nobody yet\n= fish | beef\n") == CommandResult {
+      stdout: "fish: 0\nbeef: 0\nundecided: 0\nTotal: 0\n\nAwaited: 0\nAt most: 0\n",
+    }
+  })
+}
+
+test "a name that's typed in two ways is two people, with a warning" with scenarios {
+  list = "@ 1 Elm Street\n  Pat O’Neil | yes | fish\n@ 9 Oak Road\n  pat o'neil | yes | beef\n"
+  with_tool(() => {
+    expect run_command("--caterer -", input: list) == CommandResult {
+      stdout: "beef: 1\n  pat o'neil\nfish: 1\n  Pat O’Neil\nundecided: 0\nTotal: 2\n\n"
+        + "Awaited: 0\nAt most: 2\n",
+      stderr: "guestlist: line 4: warning: pat o'neil is also on line 2, and is taken to be a different person\n",
+    }
+  })
+}
+
+test "a yes after a blank first field stays in the address, with a warning" with scenarios {
+  with_tool(() => {
+    expect run_command("-", input: "@ | yes | 1 Elm Street\n  Ann Lee | | fish\n")
+      == CommandResult {
+        stdout: "ENVELOPES\n\nAnn Lee\nyes\n1 Elm Street\n\nMEALS\n\nundecided  0\nTotal      0\n",
+        stderr: "guestlist: line 1: warning: this yes or no is taken as part of the address. A household's reply goes first: @ REPLY | ADDRESS\n",
+      }
+  })
+}
+
+test "a yes that's joined to a digit gets a warning, and doesn't stop the run" with scenarios {
+  with_tool(() => {
+    expect run_command("--caterer -", input: "@ 1 Elm Street\n  Ann Lee | | fish | yes2\n")
+      == CommandResult {
+        stdout: "undecided: 0\nTotal: 0\n\nAwaited: 1\n  Ann Lee | yes2\nAt most: 1\n",
+        stderr: "guestlist: line 2: warning: this isn't counted, as the yes is misplaced. Write NAME | REPLY | MEAL\n",
+      }
+  })
+}
