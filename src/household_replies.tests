@@ -1,9 +1,10 @@
+import ./helpers { standings }
 import ./households { parse }
-import ./roll { Person, Standing }
+import ./roll { Standing }
 
-fn people(list: Str) -> List<Person> { roll.everyone(parse(list).households) }
-
-fn replies(list: Str) -> List<Reply> { people(list).map(person => person.rsvp.reply) }
+fn replies(list: Str) -> List<Reply> {
+  roll.everyone(parse(list).households).map(person => person.rsvp.reply)
+}
 
 test "a reply that's blank or left out takes the household's" {
   (word, reply) = each(("yes", Reply.accepted), ("no", Reply.declined), ("Elm St", Reply.awaited))
@@ -40,5 +41,5 @@ test "an unnamed plus-one still needs their own guest's yes, whatever the househ
     ("no", "", "?", Standing.not_coming),
   )
 
-  expect people("@ {household}\n  Ann | {guest}\n    + ? | {plus_one}")[1].standing == standing
+  expect standings("@ {household}\n  Ann | {guest}\n    + ? | {plus_one}")[1] == standing
 }

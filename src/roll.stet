@@ -1,4 +1,5 @@
-// Lists everyone who's invited, and decides whether they're counted, awaited or not coming.
+// Lists everyone who's invited, and decides whether they're counted, awaited or not coming. The
+// totals, the sheet, the menu's check and the warnings all go by what's decided here.
 part late_replies
 
 import ./entries { Guest, PlusOne, Reply, Rsvp }
@@ -9,9 +10,10 @@ import ./meals
 pub type Standing = counted | awaited | not_coming
 
 // An unnamed plus-one goes by their own guest's name.
-pub type Name = own(Text) | guest_of(Text)
+pub type Name = own(Str) | guest_of(Str)
 
-pub data Person { line_number: Int, name: Name, rsvp: Rsvp, standing: Standing }
+// A Person borrows from the list, so that taking the roll copies no text.
+pub data Person { line_number: Int, name: Name, rsvp: read Rsvp, standing: Standing }
 
 // Everyone, in the list's order and in FORMAT.md's words.
 pub spec fn people_in(households: [Household]) -> [Person] {
@@ -24,7 +26,7 @@ spec fn people_of(party: Party) -> [Person] {
     + party.plus_ones.map(plus_one => companion(plus_one, guest))
 }
 
-spec fn named(line_number: Int, name: Text, rsvp: Rsvp) -> Person {
+spec fn named(line_number: Int, name: Str, rsvp: Rsvp) -> Person {
   standing: Standing = match rsvp.reply {
     :accepted => :counted
     :awaited => :awaited
@@ -56,7 +58,8 @@ pub fn everyone(households: [Household]) -> List<Person> {
   households.flat_map(household => household.parties.flat_map(party => members(party)))
 }
 
-fn members(party: Party) -> List<Person> {
+// The guest comes first, and then their plus-ones.
+pub fn members(party: Party) -> List<Person> {
   claim result == people_of(party)
 
   Guest { line_number, name, rsvp } = party.guest
@@ -69,20 +72,33 @@ fn members(party: Party) -> List<Person> {
     })
 }
 
+// A guest or a named plus-one goes by their own reply alone.
 table own_standing(reply: Reply) -> Standing {
   :accepted => :counted
   :awaited  => :awaited
   :declined => :not_coming
 }
 
+// A plus-one is judged by their reply and their own guest's, and never by anyone else's.
 fn plus_one_standing(plus_one: PlusOne, guest: Guest) -> Standing {
-  if meals.is_attending(plus_one, guest) { return :counted }
-  if plus_one.name is not none { return own_standing(plus_one.rsvp.reply) }
-  if plus_one.rsvp.reply == :declined or guest.rsvp.reply == :declined {
-    :not_coming
-  } else {
-    :awaited
-  }
+  // No meal is ordered for someone who isn't marked as coming, or for a stranger with no guest.
+  claim if plus_one.rsvp.reply != :accepted { result != :counted }
+  claim if plus_one.name is none and guest.rsvp.reply != :accepted { result != :counted }
+
+  // Nobody else goes hungry.
+  claim if plus_one.rsvp.reply == :accepted and guest.rsvp.reply == :accepted { result == :counted }
+  claim if plus_one.rsvp.reply == :accepted and plus_one.name is not none { result == :counted }
+
+  own = own_standing(plus_one.rsvp.reply)
+  if plus_one.name is none { unnamed_standing(own, own_standing(guest.rsvp.reply)) } else { own }
+}
+
+// An unnamed plus-one is never surer to come than their guest is.
+table unnamed_standing(own: Standing, guests: Standing) -> Standing {
+  :counted    | :counted    => :counted
+  :not_coming | _           => :not_coming
+  _           | :not_coming => :not_coming
+  _           | _           => :awaited
 }
 
 // Those who are counted here are the ones in the meal totals, with the same meals.

@@ -1,10 +1,9 @@
+import ./helpers { standings }
 import ./households { parse }
 
-fn people(list: Str) -> List<Person> { everyone(parse(list).households) }
-
 test "everyone is there in the list's order, and an unnamed plus-one goes by their own guest" {
-  roll = people("@ a\n  Ann\n  Bob | no\n    + Cy\n    + ?\n\n@ b\n  Di\n    + Guest2")
-  expect roll.map(person => (person.line_number, person.name)) == [
+  list = parse("@ a\n  Ann\n  Bob | no\n    + Cy\n    + ?\n\n@ b\n  Di\n    + Guest2")
+  expect everyone(list.households).map(person => (person.line_number, person.name)) == [
     (2, Name.own("Ann")),
     (3, Name.own("Bob")),
     (4, Name.own("Cy")),
@@ -17,8 +16,8 @@ test "everyone is there in the list's order, and an unnamed plus-one goes by the
 test "a guest or a named plus-one stands by their own reply" {
   (reply, standing) =
     each(("yes", Standing.counted), ("no", Standing.not_coming), ("?", Standing.awaited))
-  expect people("@ a\n  Ann | {reply}")[0].standing == standing
-  expect people("@ a\n  Ann | {each("yes", "no", "")}\n    + Bo | {reply}")[1].standing == standing
+  expect standings("@ a\n  Ann | {reply}")[0] == standing
+  expect standings("@ a\n  Ann | {each("yes", "no", "")}\n    + Bo | {reply}")[1] == standing
 }
 
 test "an unnamed plus-one is awaited until they or their own guest say no, or both say yes" {
@@ -35,5 +34,5 @@ test "an unnamed plus-one is awaited until they or their own guest say no, or bo
   )
 
   other = each("yes", "no", "")
-  expect people("@ a\n  Ann | {other}\n  Bob | {guest}\n    + | {plus_one}")[2].standing == standing
+  expect standings("@ a\n  Ann | {other}\n  Bob | {guest}\n    + | {plus_one}")[2] == standing
 }

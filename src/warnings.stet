@@ -2,7 +2,7 @@
 import unicode
 import ./entries { Rsvp }
 import ./households { Household }
-import ./meals
+import ./roll { Person }
 
 // The warnings come in the order of their lines.
 pub fn about(households: [Household]) -> List<Text> {
@@ -14,18 +14,15 @@ pub fn about(households: [Household]) -> List<Text> {
 
     review.check_address(household.line_number, household.address)
     for party in household.parties {
-      guest = party.guest
-      has_accepted = guest.rsvp.reply == :accepted
-      review.check_person(guest.line_number, guest.name, guest.rsvp, is_counted: has_accepted)
-      for plus_one in party.plus_ones {
-        is_counted = meals.is_attending(plus_one, guest)
-        review.check_person(plus_one.line_number, plus_one.name, plus_one.rsvp, is_counted)
+      members = roll.members(party)
+      for person in members {
+        review.check_person(person)
 
         // The "name" may be a stand-in that the format doesn't know, such as "her boyfriend".
-        if is_counted and not has_accepted {
+        if person.standing == :counted and members[0].standing != :counted {
           review.warn(
-            plus_one.line_number,
-            "this named plus-one is counted, though {guest.name} hasn't accepted",
+            person.line_number,
+            "this named plus-one is counted, though {party.guest.name} hasn't accepted",
           )
         }
       }
@@ -66,7 +63,10 @@ fn Review.check_address(edit self, line_number: Int, address: [Text]) {
   }
 }
 
-fn Review.check_person(edit self, line_number: Int, name: Text?, rsvp: Rsvp, is_counted: Bool) {
+fn Review.check_person(edit self, person: Person) {
+  Person { line_number, rsvp, .. } = person
+  name: Str? = if person.name is :own(own) { own } else { none }
+  is_counted = person.standing == :counted
   name_key = entries.key(name else "")
   words = words_in(name_key)
   has_own_reply = rsvp.reply != :awaited and not rsvp.follows_household

@@ -1,0 +1,8 @@
+// What the tests of several modules share.
+import ./households { parse }
+import ./roll { Standing }
+
+// Whether each person is counted, awaited or not coming, in the list's order.
+pub fn standings(list: Str) -> List<Standing> {
+  roll.everyone(parse(list).households).map(person => person.standing)
+}
