@@ -1,4 +1,5 @@
-// Adds up the meals of the people whom the roll counts.
+// Adds up the meals of the people whom the roll counts, and says which meals are listed.
+import ./entries
 import ./households { Household, Party }
 import ./roll
 
@@ -46,4 +47,30 @@ pub fn count(households: [Household]) -> Totals {
   }
 
   Totals { people: orders.size, by_meal }
+}
+
+// The meals that have a row in the totals and a heading on the sheet, apart from undecided. They're
+// the menu's dishes, or else the meals that were chosen.
+pub fn listed<T>(menu: List<Text>?, by_meal: Map<Text?, T>) -> List<Text> {
+  menu else chosen_meals(by_meal)
+}
+
+fn chosen_meals<T>(by_meal: Map<Text?, T>) -> List<Text> {
+  claim every meal: Text { result.has(meal) == by_meal.has(meal) }
+  claim every at in 1..result.size { result[at - 1] < result[at] }
+  claim entries.all_differ(result)
+
+  // A Map's keys all differ, so sorting them leaves no ties.
+  var chosen = by_meal.keys().filter_map(meal => meal)
+  prove every meal: Text { chosen.has(meal) == by_meal.has(meal) }
+  prove every b in 0..chosen.size {
+    every a in 0..b { chosen[a] != chosen[b] }
+  }
+
+  chosen.sort()
+  prove every b in 0..chosen.size {
+    every a in 0..b { chosen[a] != chosen[b] }
+  }
+
+  chosen
 }

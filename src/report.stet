@@ -1,9 +1,8 @@
 // Lays out the envelopes and the meal totals.
 import unicode
-import ./entries
 import ./envelopes
 import ./households { GuestList, Household }
-import ./meals { Totals }
+import ./meals
 
 spec fn envelopes_for(households: [Household]) -> [u8] {
   households.flat_map(household => envelopes.envelope_for(household).join("\n") + "\n\n")
@@ -35,7 +34,7 @@ fn meal_rows(list: GuestList) -> List<List<Text>> {
 
   // Above those, each meal that's listed has a row, and no other meal has any.
   spec meal_names = result[..result.size - 2].map(row => row.first() else "")
-  claim meal_names == listed_meals(list, meals.count(list.households))
+  claim meal_names == meals.listed(list.menu, meals.count(list.households).by_meal)
   claim if list.menu is some(dishes) {
     meal_names == dishes
   } else {
@@ -46,35 +45,10 @@ fn meal_rows(list: GuestList) -> List<List<Text>> {
   claim every at, name in meal_names { is_row(result[at], name, owed.count(meal => meal == name)) }
 
   totals = meals.count(list.households)
-  listed = listed_meals(list, totals)
+  listed = meals.listed(list.menu, totals.by_meal)
   var rows: List<List<Text>> = listed.map(meal => [meal, "{totals.by_meal.get(meal) else 0}"])
   rows.push(["undecided", "{totals.by_meal.get(none) else 0}"])
   rows.push(["Total", "{totals.people}"])
   prove rows[..rows.size - 2].map(row => row.first() else "") == listed
   rows
-}
-
-// The menu's dishes, or else the meals that were chosen.
-pub fn listed_meals(list: GuestList, totals: Totals) -> List<Text> {
-  list.menu else chosen_meals(totals)
-}
-
-fn chosen_meals(totals: Totals) -> List<Text> {
-  claim every meal: Text { result.has(meal) == totals.by_meal.has(meal) }
-  claim every at in 1..result.size { result[at - 1] < result[at] }
-  claim entries.all_differ(result)
-
-  // A Map's keys all differ, so sorting them leaves no ties.
-  var chosen = totals.by_meal.keys().filter_map(meal => meal)
-  prove every meal: Text { chosen.has(meal) == totals.by_meal.has(meal) }
-  prove every b in 0..chosen.size {
-    every a in 0..b { chosen[a] != chosen[b] }
-  }
-
-  chosen.sort()
-  prove every b in 0..chosen.size {
-    every a in 0..b { chosen[a] != chosen[b] }
-  }
-
-  chosen
 }

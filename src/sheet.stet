@@ -2,7 +2,6 @@
 import ./entries
 import ./households { GuestList, Household }
 import ./meals
-import ./report
 import ./roll { Person }
 
 // The sheet that FORMAT.md describes. `listed` is the meals that it has, apart from undecided.
@@ -43,14 +42,19 @@ spec fn line_for(person: Person) -> [u8] {
 pub fn render(list: GuestList) -> Text {
   claim result == sheet_for(
     roll.people_in(list.households),
-    report.listed_meals(list, meals.count(list.households)),
+    meals.listed(list.menu, meals.count(list.households).by_meal),
   )
 
   people = roll.everyone(list.households)
   counted = people.filter(person => person.standing == :counted)
   awaited = people.filter(person => person.standing == :awaited)
   by_meal = counted.group_by(person => person.rsvp.meal)
-  listed = report.listed_meals(list, meals.count(list.households))
+  listed = meals.listed(list.menu, by_meal)
+  prove if meals.count(list.households) returns totals {
+    listed == meals.listed(list.menu, totals.by_meal)
+  } by {
+    has_the_same_meals_as_the_totals(list, by_meal)
+  }
 
   var sheet = ""
   for at, meal in listed {
@@ -88,6 +92,26 @@ fn line(person: Person) -> Text {
   text + "\n"
 }
 
+// Grouping people finds the meals that counting them does, and there's only one way to sort those.
+proof fn has_the_same_meals_as_the_totals(list: GuestList, by_meal: Map<Text?, List<Person>>) {
+  require every meal: Text {
+    by_meal.has(meal) == roll.meals_of_counted(roll.people_in(list.households)).has(meal)
+  }
+
+  claim if meals.count(list.households) returns totals {
+    meals.listed(list.menu, by_meal) == meals.listed(list.menu, totals.by_meal)
+  }
+
+  roll.counts_as_the_totals_do(list.households)
+  if list.menu is none and meals.count(list.households) returns totals {
+    same_members_sorted(
+      meals.listed(list.menu, by_meal),
+      meals.listed(list.menu, totals.by_meal),
+      (a, b) => a < b,
+    )
+  }
+}
+
 // The numbers on the sheet are those in the ordinary totals.
 pub proof fn agrees_with_the_totals(households: [Household], meal: Text?) {
   spec counted = roll.people_in(households).filter(person => person.standing == :counted)
@@ -112,9 +136,11 @@ pub proof fn has_one_place_for(person: Person, meal: Text, file: [u8], list: Gue
   require households.parse(file) returns parsed and parsed == list
   require roll.people_in(list.households).has(person)
   require person.standing == :counted, person.rsvp.meal == meal
-  claim report.listed_meals(list, meals.count(list.households)).count(listed => listed == meal) == 1
+  claim meals.listed(list.menu, meals.count(list.households).by_meal)
+      .count(listed => listed == meal)
+    == 1
 
   roll.counts_as_the_totals_do(list.households)
-  names = report.listed_meals(list, meals.count(list.households))
+  names = meals.listed(list.menu, meals.count(list.households).by_meal)
   prove names.has(meal)
 }
