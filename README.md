@@ -176,7 +176,7 @@ The proofs take the first three as given, so a slip there wouldn't fail a proof.
 - How a field's text is cleaned up: evening out its spaces, ignoring case, punctuation and
   invisible characters, and deciding whether it's blank, has a letter or begins with a number. Those
   are `tidy`, `key`, `wording`, `is_blank`, `has_letter` and `begins_with_number` in
-  src/entries.stet.
+  src/spelling.stet.
 - Turning the table's rows into lined-up text, which a library does.
 - Reading the arguments, and opening the file that they name.
 - The wording of messages, including which comment they name, that they reach standard error, and

@@ -1,7 +1,7 @@
 // Reads what one line says: the dishes, a household's reply and address, or a person's name, reply,
 // meal and note.
-import unicode
 import ./lines { Line }
+import ./spelling { begins_with_number, has_letter, is_blank, key, tidy, wording }
 
 pub type Reply = accepted | declined | awaited
 
@@ -88,7 +88,7 @@ pub spec fn follows_despite_no(entry: Entry) -> Bool {
 
 spec fn says_no(name: Text?, rsvp: Rsvp) -> Bool {
   (name is some(own) and has_last_word(wording(own), "no"))
-    or (rsvp.meal is some(meal) and without_punctuation(meal) == "no")
+    or (rsvp.meal is some(meal) and spelling.without_punctuation(meal) == "no")
     or (rsvp.note is some(note) and wording(note) == "no")
 }
 
@@ -213,53 +213,6 @@ fn fields_of(line: Line) -> List<Text> {
   claim every at, field in line.text.split('|').list() { result[at] == tidy(field) }
 
   line.text.split('|').map(field => tidy(field))
-}
-
-fn tidy(field: Str) -> Text { unicode.words(field).join(" ") }
-
-// Spellings that differ only in case, spacing, style of apostrophe or invisible characters have the
-// same key.
-pub fn key(written: Str) -> Text {
-  // Most fields are ASCII, and needn't go through Unicode's tables.
-  if written.is_ascii() { return tidy(written).lower_ascii() }
-
-  var visible = ""
-  for char in written.chars {
-    if unicode.is_default_ignorable(char) { continue }
-    visible.push_char(if char is '‘' | '’' { '\'' } else { char })
-  }
-
-  unicode.nfc(without_case(tidy(visible)))
-}
-
-// Lower case alone would keep ß apart from SS. Folding alone would misspell a meal, since it leaves
-// a second dot on the i from İ, and ends a Greek word with σ where `lower` writes ς.
-fn without_case(text: Str) -> Text {
-  folded = unicode.fold_full(unicode.nfd(text))
-  unicode.lower(folded.replace("i\u{307}", "i").replace("σ", "Σ"))
-}
-
-// A field's key with its punctuation taken as spaces, so that "(T.B.D.)" is "t b d". Closing the
-// gaps up would take the name "T. Ba" for a placeholder.
-pub fn wording(field: Str) -> Text { without_punctuation(key(field)) }
-
-fn without_punctuation(text: Str) -> Text {
-  tidy(unicode.split_where(text, is_punctuation).join(" "))
-}
-
-// This includes signs such as < and ~, but not pictures, since an emoji can stand for a meal.
-fn is_punctuation(char: Char) -> Bool {
-  unicode.is_punctuation_or_symbol(char) and unicode.category(char) != :other_symbol
-}
-
-// Pasted text can leave an invisible character behind, which mustn't pass for an address.
-fn is_blank(field: Str) -> Bool { field.chars.all(lines.is_invisible) }
-
-fn has_letter(name: Str) -> Bool { name.chars.any(unicode.is_letter) }
-
-// The number has to be a word by itself, since "2nd Lt." and "2LT" are titles.
-fn begins_with_number(words: Str) -> Bool {
-  unicode.words(words).first() is some(word) and word.chars.all(unicode.is_digit)
 }
 
 fn read_dishes(line: Line, fields: [Text]) -> List<Text> {

@@ -6,3 +6,5 @@ import ./roll { Standing }
 pub fn standings(list: Str) -> List<Standing> {
   roll.everyone(parse(list).households).map(person => person.standing)
 }
+
+pub fn single_spaced(parts: [Text]) -> Text { parts.join("").words().list().join(" ") }

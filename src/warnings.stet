@@ -3,6 +3,7 @@ import unicode
 import ./entries { Rsvp }
 import ./households { Household }
 import ./roll { Person }
+import ./spelling
 
 // The warnings come in the order of their lines.
 pub fn about(households: [Household]) -> List<Text> {
@@ -35,8 +36,8 @@ pub fn about(households: [Household]) -> List<Text> {
 type Review { first_line_by_name: Map<Text, Int> = Map(), warnings: List<Text> = [] }
 
 fn Review.check_first_field(edit self, line_number: Int, field: Str) {
-  field_key = entries.key(field)
-  begins_with_reply = entries.wording(field).cut(' ').0 is "yes" | "no"
+  field_key = spelling.key(field)
+  begins_with_reply = spelling.wording(field).cut(' ').0 is "yes" | "no"
   if field_key == "?" or (begins_with_reply and not begins_with_house_number(field_key)) {
     @warn(
       line_number,
@@ -67,7 +68,7 @@ fn Review.check_person(edit self, person: Person) {
   Person { line_number, rsvp, .. } = person
   name: Str? = if person.name is :own(own) { own } else { none }
   is_counted = person.standing == :counted
-  name_key = entries.key(name else "")
+  name_key = spelling.key(name else "")
   words = words_in(name_key)
   has_own_reply = rsvp.reply != :awaited and not rsvp.follows_household
   if not is_counted and not has_own_reply and (words.has("yes") or has_yes_in_meal_or_note(rsvp)) {
@@ -101,7 +102,7 @@ fn Review.check_person(edit self, person: Person) {
 
 fn has_yes_in_meal_or_note(rsvp: Rsvp) -> Bool {
   words_in(rsvp.meal else "").has("yes")
-    or (rsvp.note is some(note) and words_in(entries.key(note)).has("yes"))
+    or (rsvp.note is some(note) and words_in(spelling.key(note)).has("yes"))
 }
 
 fn words_in(text: Str) -> List<Str> {
