@@ -5,6 +5,15 @@ import ./spelling { begins_with_number, has_letter, is_blank, key, tidy, wording
 
 pub type Reply = accepted | declined | awaited
 
+// These are the only words that give a reply. `word` has to be in lower case, as a key is.
+table reply_for(word: Str) -> Reply? {
+  "yes" => :accepted
+  "no"  => :declined
+  else  => none
+}
+
+pub fn is_reply(word: Str) -> Bool { reply_for(word) is not none }
+
 // `meal` is in the form that `key` gives, and is none until a meal is chosen. Someone whose own
 // reply is blank or left out follows their household, and `households.parse` gives them its reply.
 pub data Rsvp { reply: Reply, meal: Text?, note: Text? = none, follows_household: Bool = false }
@@ -189,9 +198,14 @@ pub fn read(line: Line) -> Entry {
     :menu => :menu(read_dishes(line, fields.filter(field => not is_blank(field))))
     :household => {
       if lines.ends_in_comment(line.text) { fail line.mistake(:trailing_comment) }
-      reply = household_reply(fields[0])
-      address = if reply == :awaited { fields[..] } else { fields[1..] }
-      :household(line.number, fields[0], reply, address.filter(field => not is_blank(field)))
+      reply = reply_for(key(fields[0]))
+      address = if reply is none { fields[..] } else { fields[1..] }
+      :household(
+        line.number,
+        fields[0],
+        reply else :awaited,
+        address.filter(field => not is_blank(field)),
+      )
     }
     :guest => {
       name_words = wording(fields[0])
@@ -237,9 +251,6 @@ fn read_dishes(line: Line, fields: [Text]) -> List<Text> {
   dishes
 }
 
-// Only yes and no are a household's reply. Any other field is address, and leaves it awaited.
-pub fn household_reply(field: Str) -> Reply { reply_for(key(field)) else :awaited }
-
 // `words` is the name's wording.
 fn read_name(line: Line, name: Str, words: Str) -> Text? {
   if name.has('#') { fail line.mistake(:trailing_comment) }
@@ -265,7 +276,11 @@ fn read_rsvp(line: Line, name_words: Str, fields: [Text]) -> Rsvp {
   if fields.size > 3 { fail line.mistake(:too_many_fields) }
   written_reply = fields.get(0) else ""
   reply_key = key(written_reply)
-  reply = reply_for(reply_key) else fail line.mistake(:unknown_reply(written_reply))
+  reply = reply_for(reply_key)
+  if reply is none and reply_key is not "" | "?" {
+    fail line.mistake(:unknown_reply(written_reply))
+  }
+
   meal = fields.get(1) else ""
   note = fields.get(2) else ""
   meal_words = wording(meal)
@@ -275,22 +290,11 @@ fn read_rsvp(line: Line, name_words: Str, fields: [Text]) -> Rsvp {
   }
 
   Rsvp {
-    reply,
+    reply: reply else :awaited,
     meal: if unknown_meals.has(meal_words) { none } else { key(meal) },
     note: if is_blank(note) { none } else { note },
     follows_household: reply_key.is_empty(),
   }
 }
 
-fn is_reply(words: Str) -> Bool { words is "yes" | "no" }
-
-fn ends_in_reply(words: Str) -> Bool {
-  is_reply(words) or words.ends_with(" yes") or words.ends_with(" no")
-}
-
-table reply_for(word: Str) -> Reply? {
-  "yes"     => :accepted
-  "no"      => :declined
-  "" or "?" => :awaited
-  else      => none
-}
+fn ends_in_reply(words: Str) -> Bool { is_reply(words.cut_last(' ').1 else words) }

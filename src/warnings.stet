@@ -37,7 +37,7 @@ type Review { first_line_by_name: Map<Text, Int> = Map(), warnings: List<Text> =
 
 fn Review.check_first_field(edit self, line_number: Int, field: Str) {
   field_key = spelling.key(field)
-  begins_with_reply = spelling.wording(field).cut(' ').0 is "yes" | "no"
+  begins_with_reply = entries.is_reply(spelling.wording(field).cut(' ').0)
   if field_key == "?" or (begins_with_reply and not begins_with_house_number(field_key)) {
     @warn(
       line_number,
@@ -56,7 +56,7 @@ fn begins_with_house_number(field_key: Str) -> Bool {
 
 // A yes or no in the first field was taken as the reply, so any that's in the address came later.
 fn Review.check_address(edit self, line_number: Int, address: [Text]) {
-  if address.any(field => entries.household_reply(field) != :awaited) {
+  if address.any(field => entries.is_reply(spelling.key(field))) {
     @warn(
       line_number,
       "this yes or no is taken as part of the address. A household's reply goes first: @ REPLY | ADDRESS",
