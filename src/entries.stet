@@ -67,19 +67,24 @@ spec fn is_valid_name(name: Str) -> Bool {
       or (has_letter(key(name)) and not begins_with_number(wording(name))))
 }
 
+// `fields` is always the whole of a person's line: NAME | REPLY | MEAL | NOTE.
+spec fn name_in(fields: [Text]) -> Str { fields.get(0) else "" }
+spec fn reply_in(fields: [Text]) -> Str { fields.get(1) else "" }
+spec fn meal_in(fields: [Text]) -> Str { fields.get(2) else "" }
+spec fn note_in(fields: [Text]) -> Str { fields.get(3) else "" }
+
 spec fn is_valid_rsvp(fields: [Text]) -> Bool {
-  fields.size <= 3
-    and key(fields.get(0) else "") is "yes" | "no" | "" | "?"
+  fields.size <= 4
+    and key(reply_in(fields)) is "yes" | "no" | "" | "?"
     and every field in fields { not field.has('#') }
 }
 
-// `fields` begin with the name.
 spec fn has_misplaced_reply(fields: [Text]) -> Bool {
-  key(fields.get(1) else "") == ""
-    and (has_last_word(wording(fields.get(0) else ""), "yes")
-      or has_last_word(wording(fields.get(0) else ""), "no")
-      or wording(fields.get(2) else "") is "yes" | "no"
-      or wording(fields.get(3) else "") is "yes" | "no")
+  key(reply_in(fields)) == ""
+    and (has_last_word(wording(name_in(fields)), "yes")
+      or has_last_word(wording(name_in(fields)), "no")
+      or wording(meal_in(fields)) is "yes" | "no"
+      or wording(note_in(fields)) is "yes" | "no")
 }
 
 spec fn has_last_word(words: [u8], last: [u8]) -> Bool {
@@ -102,9 +107,9 @@ spec fn says_no(name: Text?, rsvp: Rsvp) -> Bool {
 }
 
 spec fn is_rsvp_in(rsvp: Rsvp, fields: [Text]) -> Bool {
-  reply = key(fields.get(0) else "")
-  meal = fields.get(1) else ""
-  note = fields.get(2) else ""
+  reply = key(reply_in(fields))
+  meal = meal_in(fields)
+  note = note_in(fields)
   (rsvp.reply == :accepted) == (reply == "yes")
     and (rsvp.reply == :declined) == (reply == "no")
     and rsvp.follows_household == (reply == "")
@@ -144,11 +149,11 @@ pub fn read(line: Line) -> Entry {
     :household => not lines.has_remark(line.text)
     :guest => is_valid_name(written[0])
       and not is_unnamed(wording(written[0]))
-      and is_valid_rsvp(written[1..])
+      and is_valid_rsvp(written)
       and not has_misplaced_reply(written)
       and not lines.has_household_sign(line.text)
     :plus_one => is_valid_name(written[0])
-      and is_valid_rsvp(written[1..])
+      and is_valid_rsvp(written)
       and not has_misplaced_reply(written)
       and not lines.has_household_sign(line.text)
   }
@@ -175,12 +180,12 @@ pub fn read(line: Line) -> Entry {
   claim if succeeds and result is :guest(guest) {
     guest.line_number == line.number
       and guest.name == written[0]
-      and is_rsvp_in(guest.rsvp, written[1..])
+      and is_rsvp_in(guest.rsvp, written)
   }
 
   claim if succeeds and result is :plus_one(plus_one) {
     plus_one.line_number == line.number
-      and is_rsvp_in(plus_one.rsvp, written[1..])
+      and is_rsvp_in(plus_one.rsvp, written)
       and if is_unnamed(wording(written[0])) {
         plus_one.name is none
       } else {
@@ -188,37 +193,11 @@ pub fn read(line: Line) -> Entry {
       }
   }
 
-  // This comes first, as the fields of two lines that were joined would be misread.
-  if line.kind is :guest | :plus_one and lines.may_hold_household(line.text) {
-    fail line.mistake(:trailing_household)
-  }
-
   fields = fields_of(line)
   match line.kind {
     :menu => :menu(read_dishes(line, fields.filter(field => not is_blank(field))))
-    :household => {
-      if lines.ends_in_comment(line.text) { fail line.mistake(:trailing_comment) }
-      reply = reply_for(key(fields[0]))
-      address = if reply is none { fields[..] } else { fields[1..] }
-      :household(
-        line.number,
-        fields[0],
-        reply else :awaited,
-        address.filter(field => not is_blank(field)),
-      )
-    }
-    :guest => {
-      name_words = wording(fields[0])
-      name = read_name(line, fields[0], name_words) else fail line.mistake(:unnamed_guest)
-      rsvp = read_rsvp(line, name_words, fields[1..])
-      :guest(Guest { line_number: line.number, name, rsvp })
-    }
-    :plus_one => {
-      name_words = wording(fields[0])
-      name = read_name(line, fields[0], name_words)
-      rsvp = read_rsvp(line, name_words, fields[1..])
-      :plus_one(PlusOne { line_number: line.number, name, rsvp })
-    }
+    :household => read_household(line, fields)
+    :guest | :plus_one => read_person(line, fields)
   }
 }
 
@@ -251,18 +230,56 @@ fn read_dishes(line: Line, fields: [Text]) -> List<Text> {
   dishes
 }
 
-// `words` is the name's wording.
-fn read_name(line: Line, name: Str, words: Str) -> Text? {
+fn read_household(line: Line, fields: [Text]) -> Entry {
+  require fields.size > 0
+
+  if lines.ends_in_comment(line.text) { fail line.mistake(:trailing_comment) }
+  reply = reply_for(key(fields[0]))
+  address = if reply is none { fields } else { fields[1..] }
+  :household(
+    line.number,
+    fields[0],
+    reply else :awaited,
+    address.filter(field => not is_blank(field)),
+  )
+}
+
+// A guest and a plus-one are written alike, except that a guest has to be named.
+fn read_person(line: Line, fields: [Text]) -> Entry {
+  require fields.size > 0
+
+  // This comes first, as the fields of two lines that were joined would be misread.
+  if lines.may_hold_household(line.text) { fail line.mistake(:trailing_household) }
+  NameField { name, ends_in_reply } = read_name(line, fields[0])
+  if line.kind == :guest and name is none { fail line.mistake(:unnamed_guest) }
+  rsvp = read_rsvp(line, fields, name_ends_in_reply: ends_in_reply)
+  if line.kind == :guest and name is some(own) {
+    :guest(Guest { line_number: line.number, name: own, rsvp })
+  } else {
+    :plus_one(PlusOne { line_number: line.number, name, rsvp })
+  }
+}
+
+// `name` is none for a placeholder.
+data NameField { name: Str?, ends_in_reply: Bool }
+
+fn read_name(line: Line, name: Str) -> NameField {
   if name.has('#') { fail line.mistake(:trailing_comment) }
   if name.has('+') { fail line.mistake(:plus_in_name) }
   name_key = key(name)
+  words = spelling.without_punctuation(name_key)
   if name_key is not "" | "?" | "1" {
     if not has_letter(name_key) { fail line.mistake(:not_a_name(name)) }
     if begins_with_number(words) { fail line.mistake(:number_before_name) }
   }
 
-  if unknown_names.has(words) or is_numbered_guest(words) { none } else { name }
+  NameField {
+    name: if unknown_names.has(words) or is_numbered_guest(words) { none } else { name },
+    ends_in_reply: is_reply(last_word(words)),
+  }
 }
+
+fn last_word(words: Str) -> Str { words.cut_last(' ').1 else words }
 
 // "Guest 2" is one person. As in "plus1", the space can be left out.
 fn is_numbered_guest(words: Str) -> Bool {
@@ -271,21 +288,21 @@ fn is_numbered_guest(words: Str) -> Bool {
   not number.is_empty() and number.bytes.all(byte => byte.is_digit())
 }
 
-fn read_rsvp(line: Line, name_words: Str, fields: [Text]) -> Rsvp {
+fn read_rsvp(line: Line, fields: [Text], name_ends_in_reply: Bool) -> Rsvp {
   if fields.any(field => field.has('#')) { fail line.mistake(:trailing_comment) }
-  if fields.size > 3 { fail line.mistake(:too_many_fields) }
-  written_reply = fields.get(0) else ""
+  if fields.size > 4 { fail line.mistake(:too_many_fields) }
+  written_reply = fields.get(1) else ""
   reply_key = key(written_reply)
   reply = reply_for(reply_key)
   if reply is none and reply_key is not "" | "?" {
     fail line.mistake(:unknown_reply(written_reply))
   }
 
-  meal = fields.get(1) else ""
-  note = fields.get(2) else ""
+  meal = fields.get(2) else ""
+  note = fields.get(3) else ""
   meal_words = wording(meal)
   if reply_key.is_empty()
-      and (ends_in_reply(name_words) or is_reply(meal_words) or is_reply(wording(note))) {
+      and (name_ends_in_reply or is_reply(meal_words) or is_reply(wording(note))) {
     fail line.mistake(:misplaced_reply)
   }
 
@@ -296,5 +313,3 @@ fn read_rsvp(line: Line, name_words: Str, fields: [Text]) -> Rsvp {
     follows_household: reply_key.is_empty(),
   }
 }
-
-fn ends_in_reply(words: Str) -> Bool { is_reply(words.cut_last(' ').1 else words) }
