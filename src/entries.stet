@@ -18,13 +18,17 @@ pub fn is_reply(word: Str) -> Bool { reply_for(word) is not none }
 // reply is blank or left out follows their household, and `households.parse` gives them its reply.
 pub data Rsvp { reply: Reply, meal: Text?, note: Text? = none, follows_household: Bool = false }
 
+// `address` leaves out the reply and any blank field, so only `first_field` shows how the line
+// began. A warning needs that to tell "@ ? | Elm St" from "@ | ? | Elm St".
+pub data HouseholdLine { line_number: Int, first_field: Text, reply: Reply, address: List<Text> }
+
 pub data Guest { line_number: Int, name: Text, rsvp: Rsvp }
 pub data PlusOne { line_number: Int, name: Text?, rsvp: Rsvp }
 
 // Dishes are in the same form as meals.
 pub type Entry =
   | menu(dishes: List<Text>)
-  | household(line_number: Int, first_field: Text, reply: Reply, address: List<Text>)
+  | household(HouseholdLine)
   | guest(Guest)
   | plus_one(PlusOne)
 
@@ -94,7 +98,7 @@ spec fn has_last_word(words: [u8], last: [u8]) -> Bool {
 // Whether someone would take their household's reply, though their own line seems to decline.
 pub spec fn follows_despite_no(entry: Entry) -> Bool {
   match entry {
-    :menu(_) | :household(_, _, _, _) => false
+    :menu(_) | :household(_) => false
     :guest(guest) => guest.rsvp.follows_household and says_no(guest.name, guest.rsvp)
     :plus_one(plus_one) => plus_one.rsvp.follows_household and says_no(plus_one.name, plus_one.rsvp)
   }
@@ -137,10 +141,7 @@ pub spec fn all_differ(names: [Text]) -> Bool {
 
 pub fn read(line: Line) -> Entry {
   claim if succeeds { (result is :menu(_)) == (line.kind == :menu) }
-  claim if succeeds {
-    (result is :household(_, _, _, _)) == (line.kind == :household)
-  }
-
+  claim if succeeds { (result is :household(_)) == (line.kind == :household) }
   claim if succeeds { (result is :guest(_)) == (line.kind == :guest) }
 
   spec written = fields_of(line)
@@ -165,15 +166,15 @@ pub fn read(line: Line) -> Entry {
       and all_differ(dishes)
   }
 
-  claim if succeeds and result is :household(line_number, first_field, reply, address) {
-    line_number == line.number
-      and first_field == written[0]
-      and (reply == :accepted) == (key(written[0]) == "yes")
-      and (reply == :declined) == (key(written[0]) == "no")
+  claim if succeeds and result is :household(household) {
+    household.line_number == line.number
+      and household.first_field == written[0]
+      and (household.reply == :accepted) == (key(written[0]) == "yes")
+      and (household.reply == :declined) == (key(written[0]) == "no")
       and if key(written[0]) is "yes" | "no" {
-        address == written[1..].filter(field => not is_blank(field))
+        household.address == written[1..].filter(field => not is_blank(field))
       } else {
-        address == written.filter(field => not is_blank(field))
+        household.address == written.filter(field => not is_blank(field))
       }
   }
 
@@ -196,7 +197,7 @@ pub fn read(line: Line) -> Entry {
   fields = fields_of(line)
   match line.kind {
     :menu => :menu(read_dishes(line, fields.filter(field => not is_blank(field))))
-    :household => read_household(line, fields)
+    :household => :household(read_household(line, fields))
     :guest | :plus_one => read_person(line, fields)
   }
 }
@@ -230,18 +231,18 @@ fn read_dishes(line: Line, fields: [Text]) -> List<Text> {
   dishes
 }
 
-fn read_household(line: Line, fields: [Text]) -> Entry {
+fn read_household(line: Line, fields: [Text]) -> HouseholdLine {
   require fields.size > 0
 
   if lines.ends_in_comment(line.text) { fail line.mistake(:trailing_comment) }
   reply = reply_for(key(fields[0]))
   address = if reply is none { fields } else { fields[1..] }
-  :household(
-    line.number,
-    fields[0],
-    reply else :awaited,
-    address.filter(field => not is_blank(field)),
-  )
+  HouseholdLine {
+    line_number: line.number,
+    first_field: fields[0],
+    reply: reply else :awaited,
+    address: address.filter(field => not is_blank(field)),
+  }
 }
 
 // A guest and a plus-one are written alike, except that a guest has to be named.

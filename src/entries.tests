@@ -4,6 +4,10 @@ import ./spelling { key, tidy }
 
 fn entry(line: Str) -> Entry { read(split(line)[0]) }
 
+fn household(first_field: Str, reply: Reply, address: List<Text>) -> Entry {
+  :household(HouseholdLine { line_number: 1, first_field, reply, address })
+}
+
 fn rsvp_of(line: Str) -> Rsvp {
   :guest(guest) = entry(line) else panic("not a guest")
   guest.rsvp
@@ -21,14 +25,14 @@ fn refusal(line: Str) -> Text {
 
 test "an address has a line for each field that isn't blank" {
   expect entry("@ 12  Elm St #4 || Salem, OR |")
-    == :household(1, "12 Elm St #4", :awaited, ["12 Elm St #4", "Salem, OR"])
-  expect entry("@") == :household(1, "", :awaited, [])
+    == household("12 Elm St #4", :awaited, ["12 Elm St #4", "Salem, OR"])
+  expect entry("@") == household("", :awaited, [])
 }
 
 test "an address line that shows nothing is blank" {
-  expect entry("@ \u{200b}") == :household(1, "\u{200b}", :awaited, [])
+  expect entry("@ \u{200b}") == household("\u{200b}", :awaited, [])
   expect entry("@ Elm St | \u{feff} \u{200b} | Salem")
-    == :household(1, "Elm St", :awaited, ["Elm St", "Salem"])
+    == household("Elm St", :awaited, ["Elm St", "Salem"])
 }
 
 test "a household's first field is its reply if it's yes or no, in any case" {
@@ -40,20 +44,20 @@ test "a household's first field is its reply if it's yes or no, in any case" {
     (" No ", Reply.declined),
   )
 
-  expect entry("@{word}") == :household(1, word.trim(), reply, [])
-  expect entry("@{word}| Elm St || Salem") == :household(1, word.trim(), reply, ["Elm St", "Salem"])
+  expect entry("@{word}") == household(word.trim(), reply, [])
+  expect entry("@{word}| Elm St || Salem") == household(word.trim(), reply, ["Elm St", "Salem"])
 }
 
 test "any other first field is address" {
   first = each("No. 10 Mill Lane", "?", "No.", "yes!", "yes no", "Yes Road", "Nome")
-  expect entry("@ {first} | Salem") == :household(1, first, :awaited, [first, "Salem"])
+  expect entry("@ {first} | Salem") == household(first, :awaited, [first, "Salem"])
 }
 
 test "a later yes or no is address, even after a blank field" {
-  expect entry("@ Elm St | Yes") == :household(1, "Elm St", :awaited, ["Elm St", "Yes"])
+  expect entry("@ Elm St | Yes") == household("Elm St", :awaited, ["Elm St", "Yes"])
   blank = each("", "\u{200b}")
-  expect entry("@ {blank} | yes") == :household(1, blank, :awaited, ["yes"])
-  expect entry("@ yes | no") == :household(1, "yes", :accepted, ["no"])
+  expect entry("@ {blank} | yes") == household(blank, :awaited, ["yes"])
+  expect entry("@ yes | no") == household("yes", :accepted, ["no"])
 }
 
 table Token | written: Str | shape: Str {

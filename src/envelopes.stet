@@ -5,10 +5,10 @@ import ./households { Household, Party }
 // The envelope that FORMAT.md describes.
 pub spec fn envelope_for(household: Household) -> [[u8]] {
   names_by_line(household.parties).map(names => as_phrase(names))
-    + if household.address.size == 0 {
+    + if household.line.address.size == 0 {
       ["[address needed]".bytes]
     } else {
-      household.address.map(line => line.bytes)
+      household.line.address.map(line => line.bytes)
     }
 }
 
@@ -58,10 +58,10 @@ spec fn as_phrase(names: [[u8]]) -> [u8] {
 pub fn lines(household: Household) -> List<Text> {
   claim result == envelope_for(household)
 
-  address: List<Text> = if household.address.is_empty() {
+  address: List<Text> = if household.line.address.is_empty() {
     ["[address needed]"]
   } else {
-    household.address
+    household.line.address
   }
 
   name_lines(household.parties) + address
@@ -114,7 +114,7 @@ pub spec fn have_same_names(one: [Party], other: [Party]) -> Bool {
 
 // No reply, whether the household's or a person's, has any part in an envelope.
 pub proof fn goes_by_names_and_address(one: Household, other: Household) {
-  require one.address == other.address, have_same_names(one.parties, other.parties)
+  require one.line.address == other.line.address, have_same_names(one.parties, other.parties)
   claim envelope_for(one) == envelope_for(other)
 
   lines_go_by_names(one.parties, other.parties)

@@ -1,5 +1,5 @@
 // Gives a household's reply to everyone in it who has none of their own.
-import ./entries { Guest, PlusOne, Reply, Rsvp }
+import ./entries { Guest, HouseholdLine, PlusOne, Reply, Rsvp }
 import ./envelopes
 import ./households { GuestList, Household, Party }
 
@@ -14,7 +14,7 @@ pub spec fn is_passed_down(after: GuestList, written: GuestList) -> Bool {
 
 spec fn is_household_filled_in(after: Household, written: Household) -> Bool {
   after == Household { ..written, parties: after.parties }
-    and are_parties_filled_in(after.parties, written.parties, written.reply)
+    and are_parties_filled_in(after.parties, written.parties, written.line.reply)
 }
 
 spec fn are_parties_filled_in(after: [Party], written: [Party], reply: Reply) -> Bool {
@@ -47,7 +47,7 @@ pub fn pass_down(take list: GuestList) -> GuestList {
 fn pass_to_members(edit household: Household) {
   claim is_household_filled_in(household, old household)
 
-  reply = household.reply
+  reply = household.line.reply
   for edit party in household.parties { pass_to_party(edit party, reply) }
 }
 
@@ -73,10 +73,14 @@ pub proof fn reaches_no_other_household(one: GuestList, other: GuestList, at: Si
 pub proof fn changes_no_envelope(list: GuestList, at: Size, reply: Reply) {
   require at < list.households.size
   claim envelopes.envelope_for(pass_down(list).households[at])
-    == envelopes.envelope_for(Household { ..list.households[at], reply })
+    == envelopes.envelope_for(with_reply(list.households[at], reply))
 
-  envelopes.goes_by_names_and_address(pass_down(list).households[at], Household {
-    ..list.households[at],
-    reply,
-  })
+  envelopes.goes_by_names_and_address(
+    pass_down(list).households[at],
+    with_reply(list.households[at], reply),
+  )
+}
+
+spec fn with_reply(household: Household, reply: Reply) -> Household {
+  Household { ..household, line: HouseholdLine { ..household.line, reply } }
 }

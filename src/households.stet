@@ -1,5 +1,5 @@
 // Puts each guest in their household, and each plus-one with their guest.
-import ./entries { Entry, Guest, PlusOne, Reply }
+import ./entries { Entry, Guest, HouseholdLine, PlusOne }
 import ./household_replies
 import ./indentation
 import ./lines { Line }
@@ -9,15 +9,7 @@ import ./mistakes { Mistake }
 // A guest, and the companions that they may bring.
 pub data Party { guest: Guest, plus_ones: List<PlusOne> }
 
-// `first_field` is kept for the warnings, even if it's blank or is the reply.
-pub data Household {
-  line_number: Int,
-  first_field: Text,
-  reply: Reply,
-  address: List<Text>,
-  parties: List<Party>,
-}
-
+pub data Household { line: HouseholdLine, parties: List<Party> }
 pub data GuestList { menu: List<Text>?, households: List<Household> }
 
 // Meals are held to the menu only once the list has no other mistake.
@@ -131,11 +123,7 @@ spec fn menu_written_out(offered: List<Text>?) -> [Entry] {
 
 spec fn households_written_out(households: [Household]) -> [Entry] {
   households.flat_map(
-    household => [
-      Entry.household(
-        household.line_number, household.first_field, household.reply, household.address,
-      ),
-    ] + parties_written_out(household.parties)
+    household => [Entry.household(household.line)] + parties_written_out(household.parties)
   )
 }
 
@@ -151,7 +139,7 @@ spec fn has_place_for_everyone(list: [Entry]) -> Bool {
   every at, entry in list {
     match entry {
       :menu(_) => at == 0
-      :household(_, _, _, _) => true
+      :household(_) => true
       :guest(_) => at > 0 and list[at - 1] is not :menu(_)
       :plus_one(_) => at > 0 and list[at - 1] is :guest(_) | :plus_one(_)
     }
@@ -175,8 +163,7 @@ fn nest(list: [Entry]) -> GuestList {
 
     match entry {
       :menu(dishes) => offered = dishes
-      :household(line_number, first_field, reply, address) =>
-        households.push(Household { line_number, first_field, reply, address, parties: [] })
+      :household(line) => households.push(Household { line, parties: [] })
       :guest(guest) => {
         edit household = households.last() else panic("a guest has no household")
         household.parties.push(Party { guest, plus_ones: [] })

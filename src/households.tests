@@ -17,7 +17,7 @@ test "people belong to the nearest household and guest above them" {
       Di
         + Ed
     """).households
-  expect households.map(household => household.address.join("/")) == ["Elm St", "Oak St"]
+  expect households.map(household => household.line.address.join("/")) == ["Elm St", "Oak St"]
   expect households.map(household => household.parties.map(sketch).join(" "))
     == ["Ann Bob+?+Cy", "Di+Ed"]
 }
@@ -42,7 +42,7 @@ fn places(list: GuestList) -> Map<Int, (List<Text>, Int)> {
   var by_line = Map<Int, (List<Text>, Int)>()
   for household in list.households {
     for party in household.parties {
-      place = (household.address, party.guest.line_number)
+      place = (household.line.address, party.guest.line_number)
       by_line[party.guest.line_number] = place
       for plus_one in party.plus_ones { by_line[plus_one.line_number] = place }
     }

@@ -94,7 +94,7 @@ pub proof fn household_replies_stay_in_bounds(now: GuestList, later: GuestList) 
   require now.households.size == later.households.size
   require every at, household in now.households {
     later.households[at].parties == household.parties
-      and may_become(household.reply, later.households[at].reply, false)
+      and may_become(household.line.reply, later.households[at].line.reply, false)
   }
 
   claim is_in_bounds(

@@ -9,11 +9,11 @@ import ./spelling
 pub fn about(households: [Household]) -> List<Text> {
   var review = Review {}
   for household in households {
-    if household.reply == :awaited {
-      review.check_first_field(household.line_number, household.first_field)
+    if household.line.reply == :awaited {
+      review.check_first_field(household.line.line_number, household.line.first_field)
     }
 
-    review.check_address(household.line_number, household.address)
+    review.check_address(household.line.line_number, household.line.address)
     for party in household.parties {
       members = roll.members(party)
       for person in members {
