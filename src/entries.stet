@@ -1,6 +1,7 @@
 // Reads what one line says: the dishes, a household's reply and address, or a person's name, reply,
-// meal and note.
+// meal and note. The spec functions are FORMAT.md's rules, each above the code that follows it.
 import ./lines { Line }
+import ./placeholders { is_undecided, is_undecided_spec, is_unnamed, is_unnamed_spec }
 import ./spelling { begins_with_number, has_letter, is_blank, key, tidy, wording }
 
 pub type Reply = accepted | declined | awaited
@@ -32,113 +33,6 @@ pub type Entry =
   | guest(Guest)
   | plus_one(PlusOne)
 
-// What people write for a name or a meal that they don't know yet. Taking "+1" or "+ Guest" for a
-// name would order a meal for the companion of someone who isn't coming. They're in the form that
-// `wording` gives.
-const unknown_names: List<Text> = [
-  "", "1", "one", "plus one", "plusone", "plus 1", "plus1", "guest", "unknown", "tba", "t b a",
-  "tbc", "t b c", "tbd", "t b d", "unnamed", "n a", "date", "partner",
-]
-
-const unknown_meals: List<Text> = [
-  "", "undecided", "unknown", "tba", "t b a", "tbc", "t b c", "tbd", "t b d",
-]
-
-// FORMAT.md's rules for fields follow. They're kept apart from the code's lists of words, so that
-// one slip can't change both.
-spec fn is_unnamed(words: [u8]) -> Bool {
-  is_not_known_yet(words)
-    or words is "1" | "one" | "plus one" | "plusone" | "plus 1" | "plus1" | "guest"
-    or words is "unnamed" | "n a" | "date" | "partner"
-    or (words.starts_with("guest ") and is_number(words[6..]))
-    or (words.starts_with("guest") and is_number(words[5..]))
-}
-
-spec fn is_number(word: [u8]) -> Bool {
-  word.size > 0 and every byte in word { '0' <= byte <= '9' }
-}
-
-spec fn is_undecided(words: [u8]) -> Bool { is_not_known_yet(words) or words is "undecided" }
-
-spec fn is_not_known_yet(words: [u8]) -> Bool {
-  words is "" | "unknown" | "tba" | "t b a" | "tbc" | "t b c" | "tbd" | "t b d"
-}
-
-spec fn is_valid_name(name: Str) -> Bool {
-  not name.has('#')
-    and not name.has('+')
-    and (key(name) is "" | "?" | "1"
-      or (has_letter(key(name)) and not begins_with_number(wording(name))))
-}
-
-// `fields` is always the whole of a person's line: NAME | REPLY | MEAL | NOTE.
-spec fn name_in(fields: [Text]) -> Str { fields.get(0) else "" }
-spec fn reply_in(fields: [Text]) -> Str { fields.get(1) else "" }
-spec fn meal_in(fields: [Text]) -> Str { fields.get(2) else "" }
-spec fn note_in(fields: [Text]) -> Str { fields.get(3) else "" }
-
-spec fn is_valid_rsvp(fields: [Text]) -> Bool {
-  fields.size <= 4
-    and key(reply_in(fields)) is "yes" | "no" | "" | "?"
-    and every field in fields { not field.has('#') }
-}
-
-spec fn has_misplaced_reply(fields: [Text]) -> Bool {
-  key(reply_in(fields)) == ""
-    and (has_last_word(wording(name_in(fields)), "yes")
-      or has_last_word(wording(name_in(fields)), "no")
-      or wording(meal_in(fields)) is "yes" | "no"
-      or wording(note_in(fields)) is "yes" | "no")
-}
-
-spec fn has_last_word(words: [u8], last: [u8]) -> Bool {
-  words == last or words.ends_with(" " + last)
-}
-
-// Whether someone would take their household's reply, though their own line seems to decline.
-pub spec fn follows_despite_no(entry: Entry) -> Bool {
-  match entry {
-    :menu(_) | :household(_) => false
-    :guest(guest) => guest.rsvp.follows_household and says_no(guest.name, guest.rsvp)
-    :plus_one(plus_one) => plus_one.rsvp.follows_household and says_no(plus_one.name, plus_one.rsvp)
-  }
-}
-
-spec fn says_no(name: Text?, rsvp: Rsvp) -> Bool {
-  (name is some(own) and has_last_word(wording(own), "no"))
-    or (rsvp.meal is some(meal) and spelling.without_punctuation(meal) == "no")
-    or (rsvp.note is some(note) and wording(note) == "no")
-}
-
-spec fn is_rsvp_in(rsvp: Rsvp, fields: [Text]) -> Bool {
-  reply = key(reply_in(fields))
-  meal = meal_in(fields)
-  note = note_in(fields)
-  (rsvp.reply == :accepted) == (reply == "yes")
-    and (rsvp.reply == :declined) == (reply == "no")
-    and rsvp.follows_household == (reply == "")
-    and (if is_blank(note) { rsvp.note is none } else { rsvp.note is some(kept) and kept == note })
-    and if is_undecided(wording(meal)) {
-      rsvp.meal is none
-    } else {
-      rsvp.meal is some(chosen) and chosen == key(meal)
-    }
-}
-
-spec fn is_valid_menu(dishes: [Text]) -> Bool {
-  dishes.size > 0
-    and (every dish in dishes { not dish.has('#') and not is_undecided(wording(dish)) })
-    and every b in 0..dishes.size {
-      every a in 0..b { key(dishes[a]) != key(dishes[b]) }
-    }
-}
-
-pub spec fn all_differ(names: [Text]) -> Bool {
-  every b in 0..names.size {
-    every a in 0..b { names[a] != names[b] }
-  }
-}
-
 pub fn read(line: Line) -> Entry {
   claim if succeeds { (result is :menu(_)) == (line.kind == :menu) }
   claim if succeeds { (result is :household(_)) == (line.kind == :household) }
@@ -149,7 +43,7 @@ pub fn read(line: Line) -> Entry {
     :menu => is_valid_menu(written.filter(field => not is_blank(field)))
     :household => not lines.has_remark(line.text)
     :guest => is_valid_name(written[0])
-      and not is_unnamed(wording(written[0]))
+      and not is_unnamed_spec(wording(written[0]))
       and is_valid_rsvp(written)
       and not has_misplaced_reply(written)
       and not lines.has_household_sign(line.text)
@@ -187,7 +81,7 @@ pub fn read(line: Line) -> Entry {
   claim if succeeds and result is :plus_one(plus_one) {
     plus_one.line_number == line.number
       and is_rsvp_in(plus_one.rsvp, written)
-      and if is_unnamed(wording(written[0])) {
+      and if is_unnamed_spec(wording(written[0])) {
         plus_one.name is none
       } else {
         plus_one.name == written[0]
@@ -209,6 +103,20 @@ fn fields_of(line: Line) -> List<Text> {
   line.text.split('|').map(field => tidy(field))
 }
 
+spec fn is_valid_menu(dishes: [Text]) -> Bool {
+  dishes.size > 0
+    and (every dish in dishes { not dish.has('#') and not is_undecided_spec(wording(dish)) })
+    and every b in 0..dishes.size {
+      every a in 0..b { key(dishes[a]) != key(dishes[b]) }
+    }
+}
+
+pub spec fn all_differ(names: [Text]) -> Bool {
+  every b in 0..names.size {
+    every a in 0..b { names[a] != names[b] }
+  }
+}
+
 fn read_dishes(line: Line, fields: [Text]) -> List<Text> {
   claim succeeds == is_valid_menu(fields)
   claim if succeeds {
@@ -223,7 +131,7 @@ fn read_dishes(line: Line, fields: [Text]) -> List<Text> {
     invariant every other: Text { seen.has(other) == dishes[..at].has(other) }
     invariant all_differ(dishes[..at])
 
-    if unknown_meals.has(wording(fields[at])) { fail line.mistake(:undecided_dish(fields[at])) }
+    if is_undecided(wording(fields[at])) { fail line.mistake(:undecided_dish(fields[at])) }
     if seen.has(dish) { fail line.mistake(:repeated_dish(dish)) }
     seen.add(dish)
   }
@@ -261,6 +169,13 @@ fn read_person(line: Line, fields: [Text]) -> Entry {
   }
 }
 
+spec fn is_valid_name(name: Str) -> Bool {
+  not name.has('#')
+    and not name.has('+')
+    and (key(name) is "" | "?" | "1"
+      or (has_letter(key(name)) and not begins_with_number(wording(name))))
+}
+
 // `name` is none for a placeholder.
 data NameField { name: Str?, ends_in_reply: Bool }
 
@@ -275,18 +190,50 @@ fn read_name(line: Line, name: Str) -> NameField {
   }
 
   NameField {
-    name: if unknown_names.has(words) or is_numbered_guest(words) { none } else { name },
+    name: if is_unnamed(words) { none } else { name },
     ends_in_reply: is_reply(last_word(words)),
   }
 }
 
 fn last_word(words: Str) -> Str { words.cut_last(' ').1 else words }
 
-// "Guest 2" is one person. As in "plus1", the space can be left out.
-fn is_numbered_guest(words: Str) -> Bool {
-  rest = words.strip_prefix("guest") else return false
-  number = rest.trim_prefix(" ")
-  not number.is_empty() and number.bytes.all(byte => byte.is_digit())
+// `fields` is always the whole of a person's line: NAME | REPLY | MEAL | NOTE.
+spec fn name_in(fields: [Text]) -> Str { fields.get(0) else "" }
+spec fn reply_in(fields: [Text]) -> Str { fields.get(1) else "" }
+spec fn meal_in(fields: [Text]) -> Str { fields.get(2) else "" }
+spec fn note_in(fields: [Text]) -> Str { fields.get(3) else "" }
+
+spec fn is_valid_rsvp(fields: [Text]) -> Bool {
+  fields.size <= 4
+    and key(reply_in(fields)) is "yes" | "no" | "" | "?"
+    and every field in fields { not field.has('#') }
+}
+
+spec fn has_misplaced_reply(fields: [Text]) -> Bool {
+  key(reply_in(fields)) == ""
+    and (has_last_word(wording(name_in(fields)), "yes")
+      or has_last_word(wording(name_in(fields)), "no")
+      or wording(meal_in(fields)) is "yes" | "no"
+      or wording(note_in(fields)) is "yes" | "no")
+}
+
+spec fn has_last_word(words: [u8], last: [u8]) -> Bool {
+  words == last or words.ends_with(" " + last)
+}
+
+spec fn is_rsvp_in(rsvp: Rsvp, fields: [Text]) -> Bool {
+  reply = key(reply_in(fields))
+  meal = meal_in(fields)
+  note = note_in(fields)
+  (rsvp.reply == :accepted) == (reply == "yes")
+    and (rsvp.reply == :declined) == (reply == "no")
+    and rsvp.follows_household == (reply == "")
+    and (if is_blank(note) { rsvp.note is none } else { rsvp.note is some(kept) and kept == note })
+    and if is_undecided_spec(wording(meal)) {
+      rsvp.meal is none
+    } else {
+      rsvp.meal is some(chosen) and chosen == key(meal)
+    }
 }
 
 fn read_rsvp(line: Line, fields: [Text], name_ends_in_reply: Bool) -> Rsvp {
@@ -309,8 +256,23 @@ fn read_rsvp(line: Line, fields: [Text], name_ends_in_reply: Bool) -> Rsvp {
 
   Rsvp {
     reply: reply else :awaited,
-    meal: if unknown_meals.has(meal_words) { none } else { key(meal) },
+    meal: if is_undecided(meal_words) { none } else { key(meal) },
     note: if is_blank(note) { none } else { note },
     follows_household: reply_key.is_empty(),
   }
+}
+
+// Whether someone would take their household's reply, though their own line seems to decline.
+pub spec fn follows_despite_no(entry: Entry) -> Bool {
+  match entry {
+    :menu(_) | :household(_) => false
+    :guest(guest) => guest.rsvp.follows_household and says_no(guest.name, guest.rsvp)
+    :plus_one(plus_one) => plus_one.rsvp.follows_household and says_no(plus_one.name, plus_one.rsvp)
+  }
+}
+
+spec fn says_no(name: Text?, rsvp: Rsvp) -> Bool {
+  (name is some(own) and has_last_word(wording(own), "no"))
+    or (rsvp.meal is some(meal) and spelling.without_punctuation(meal) == "no")
+    or (rsvp.note is some(note) and wording(note) == "no")
 }
