@@ -2,6 +2,7 @@
 // meal and note. The spec functions are FORMAT.md's rules, each above the code that follows it.
 import ./lines { Line }
 import ./placeholders { is_undecided, is_undecided_spec, is_unnamed, is_unnamed_spec }
+import ./signs
 import ./spelling { begins_with_number, has_letter, is_blank, key, tidy, wording }
 
 pub type Reply = accepted | declined | awaited
@@ -41,16 +42,16 @@ pub fn read(line: Line) -> Entry {
   spec written = fields_of(line)
   claim succeeds == match line.kind {
     :menu => is_valid_menu(written.filter(field => not is_blank(field)))
-    :household => not lines.has_remark(line.text)
+    :household => not signs.has_trailing_comment_spec(line.text)
     :guest => is_valid_name(written[0])
       and not is_unnamed_spec(wording(written[0]))
       and is_valid_rsvp(written)
       and not has_misplaced_reply(written)
-      and not lines.has_household_sign(line.text)
+      and not signs.has_household_sign_spec(line.text)
     :plus_one => is_valid_name(written[0])
       and is_valid_rsvp(written)
       and not has_misplaced_reply(written)
-      and not lines.has_household_sign(line.text)
+      and not signs.has_household_sign_spec(line.text)
   }
 
   claim if succeeds { not follows_despite_no(result) }
@@ -142,7 +143,7 @@ fn read_dishes(line: Line, fields: [Text]) -> List<Text> {
 fn read_household(line: Line, fields: [Text]) -> HouseholdLine {
   require fields.size > 0
 
-  if lines.ends_in_comment(line.text) { fail line.mistake(:trailing_comment) }
+  if signs.has_trailing_comment(line.text) { fail line.mistake(:trailing_comment) }
   reply = reply_for(key(fields[0]))
   address = if reply is none { fields } else { fields[1..] }
   HouseholdLine {
@@ -158,7 +159,7 @@ fn read_person(line: Line, fields: [Text]) -> Entry {
   require fields.size > 0
 
   // This comes first, as the fields of two lines that were joined would be misread.
-  if lines.may_hold_household(line.text) { fail line.mistake(:trailing_household) }
+  if signs.has_household_sign(line.text) { fail line.mistake(:household_sign) }
   NameField { name, ends_in_reply } = read_name(line, fields[0])
   if line.kind == :guest and name is none { fail line.mistake(:unnamed_guest) }
   rsvp = read_rsvp(line, fields, name_ends_in_reply: ends_in_reply)

@@ -1,6 +1,7 @@
 // Splits a guest list into the lines that matter, and measures their indentation.
 import unicode
 import ./mistakes { Mistake, Problem }
+import ./signs
 
 // A line's first character gives its kind, so the indentation can be checked and not just trusted.
 pub table Kind | noun: Str   | level: Int {
@@ -62,43 +63,6 @@ spec fn kind_of(written: [u8]) -> Kind? {
   if visible_part(written).starts_with("+") { :plus_one } else { :guest }
 }
 
-// Whether there's an `@` that's followed by a space, a tab or the line's end.
-pub spec fn has_household_sign(written: [u8]) -> Bool {
-  any at, byte in written { byte == '@' and is_gap_or_end(written[at + 1..]) }
-}
-
-spec fn is_gap_or_end(rest: [u8]) -> Bool {
-  rest.size == 0 or (utf8_whole(rest, 0) and is_space(utf8_point(rest, 0)))
-}
-
-// Whether there's a `#` that's followed by spaces or tabs, and then a letter.
-pub spec fn has_remark(written: [u8]) -> Bool {
-  any at, byte in written { byte == '#' and is_gap_and_letter(written[at + 1..]) }
-}
-
-spec fn is_gap_and_letter(written: [u8]) -> Bool {
-  rest = after_gap(written)
-  0 < rest.size < written.size and utf8_whole(rest, 0) and is_letter(utf8_point(rest, 0))
-}
-
-spec fn after_gap(written: [u8]) -> [u8] {
-  decreases written.size
-
-  if written.size > 0 and utf8_whole(written, 0) and is_space(utf8_point(written, 0)) {
-    after_gap(written[utf8_width(written[0])..])
-  } else {
-    written
-  }
-}
-
-spec fn is_letter(code: Int) -> Bool {
-  0 <= code <= 0x10_ffff and Char.of(u32(code)) is some(char) and unicode.is_letter(char)
-}
-
-spec fn is_space(code: Int) -> Bool {
-  0 <= code <= 0x10_ffff and Char.of(u32(code)) is some(char) and char.is_space()
-}
-
 // FORMAT.md's rule for comments. It looks up from a person's line as far as their household or
 // guest, for the number of a comment that mustn't lie between them.
 spec fn comment_cutting_off(kind: Kind, above: [Str]) -> Int? {
@@ -107,7 +71,8 @@ spec fn comment_cutting_off(kind: Kind, above: [Str]) -> Int? {
     :menu | :household => return none
     :guest => {
       if kind_of(last) == :household { return none }
-      if is_comment(last) and (text_of(last).starts_with("@") or has_household_sign(last)) {
+      if is_comment(last)
+          and (text_of(last).starts_with("@") or signs.has_household_sign_spec(last)) {
         return above.size
       }
     }
@@ -198,7 +163,7 @@ pub fn split(file: [u8]) -> List<Line> {
     if content.is_empty() { continue }
     if content.starts_with("#") {
       comment = comment_text(written)
-      if comment.starts_with("@") or may_hold_household(written) { hidden_household = number }
+      if comment.starts_with("@") or signs.has_household_sign(written) { hidden_household = number }
       if not comment.starts_with("+") { hidden_guest = number }
       continue
     }
@@ -260,41 +225,6 @@ fn comment_text(written: Str) -> Str {
     visible = split_blanks(rest).1
     rest = visible.strip_prefix("#") else return visible
   }
-}
-
-// An `@` with more text straight after it, as in an e-mail address, isn't taken for a household's.
-pub fn may_hold_household(text: Str) -> Bool {
-  claim result == has_household_sign(text)
-
-  for at, byte in text.bytes {
-    if byte == '@' and is_empty_or_spaced(text[at + 1..]) { return true }
-  }
-
-  false
-}
-
-fn is_empty_or_spaced(rest: Str) -> Bool {
-  claim result == is_gap_or_end(rest)
-
-  rest.chars.first()?.is_space() else true
-}
-
-// An address can have a `#` too, as in "Apt #4", "Apt # 4" and "Unit #B".
-pub fn ends_in_comment(text: Str) -> Bool {
-  claim result == has_remark(text)
-
-  for at, byte in text.bytes {
-    if byte == '#' and is_spaced_word(text[at + 1..]) { return true }
-  }
-
-  false
-}
-
-fn is_spaced_word(text: Str) -> Bool {
-  claim result == is_gap_and_letter(text)
-
-  (gap, rest) = unicode.split_prefix_where(text, char => char.is_space())
-  not gap.is_empty() and rest.chars.first() is some(char) and unicode.is_letter(char)
 }
 
 fn split_marker(content: Str) -> (Kind, Str) {

@@ -26,7 +26,7 @@ pub type Problem =
   | number_before_name
   | plus_in_name
   | trailing_comment
-  | trailing_household
+  | household_sign
   | too_many_fields
   | unknown_reply(Text)
   | misplaced_reply
@@ -77,7 +77,7 @@ fn explain(problem: Problem) -> Text {
       "a name can't begin with a number. Give each person a line, as in \"+ Tom\" or \"+ ?\""
     :plus_in_name => "a name can't have a + in it. A plus-one goes on a line beneath their guest"
     :trailing_comment => "a comment (#) needs a line of its own"
-    :trailing_household =>
+    :household_sign =>
       "this @ may begin a household, which needs a line of its own. If it doesn't, write \"at\""
     :too_many_fields => "too many fields. Write NAME | REPLY | MEAL | NOTE"
     :unknown_reply(reply) => "\"{reply}\" isn't a reply. Write yes or no, or leave it blank"
