@@ -1,8 +1,10 @@
 // Puts each guest in their household, and each plus-one with their guest.
+part commenting_out
+
 import ./entries { Entry, Guest, HouseholdLine, PlusOne }
 import ./household_replies
 import ./indentation
-import ./lines { Line }
+import ./lines { Kind, Line }
 import ./menu
 import ./mistakes { Mistake }
 
@@ -64,19 +66,6 @@ fn read_lines(file: [u8]) -> GuestList {
   refuse_misplaced_menus(list)
   refuse_empty_households(list)
   nest(list.map(line => entries.read(line)))
-}
-
-// Whichever lines are commented out, the list is refused or nobody who remains has moved.
-pub proof fn commenting_out_moves_nobody(edited: Str, original: Str) {
-  require lines.is_commented_out(edited.lines(), original.lines())
-  claim if parse(edited) succeeds {
-    every line in lines.split(edited) {
-      lines.owner(line.kind, edited.lines()[..line.number - 1])
-        == lines.owner(line.kind, original.lines()[..line.number - 1])
-    }
-  }
-
-  lines.keeps_owners(edited.lines(), original.lines(), edited.lines().size)
 }
 
 // Only the first line may be a menu, so there's at most one, and it's above every household.

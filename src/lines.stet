@@ -1,4 +1,8 @@
-// Splits a guest list into the lines that matter, and measures their indentation.
+// Splits a guest list into the lines that matter. It refuses text that can't be shown, finds each
+// line's kind and indentation, and notes any comment that cuts a person off from those above.
+//
+// Each spec function stands above the code that it describes. The two share no helper, so that one
+// slip can't change both.
 import unicode
 import ./mistakes { Mistake, Problem }
 import ./signs
@@ -22,63 +26,28 @@ pub fn Line.mistake(self, take problem: Problem) -> Mistake {
   Mistake { line_number: @number, problem }
 }
 
-// The line from its first visible character on.
-spec fn visible_part(written: [u8]) -> [u8] {
-  decreases written.size
-  claim result.size <= written.size
-
-  if written.size > 0 and utf8_whole(written, 0) and leaves_no_mark(utf8_point(written, 0)) {
-    visible_part(written[utf8_width(written[0])..])
-  } else {
-    written
-  }
-}
-
-// This is kept apart from `is_invisible`, so that one slip can't change both the code and its
-// claim.
-spec fn leaves_no_mark(code: Int) -> Bool {
-  0 <= code <= 0x10_ffff
-    and Char.of(u32(code)) is some(char)
-    and (char.is_space() or unicode.is_default_ignorable(char))
-}
-
-spec fn is_comment(written: [u8]) -> Bool { visible_part(written).starts_with("#") }
+pub spec fn is_comment(written: [u8]) -> Bool { visible_part(written).starts_with("#") }
 
 spec fn is_blank_or_comment(written: [u8]) -> Bool {
   visible_part(written).size == 0 or is_comment(written)
 }
 
-// What follows a line's leading `#` signs and blanks.
-spec fn text_of(written: [u8]) -> [u8] {
-  decreases written.size
-
-  if is_comment(written) { text_of(visible_part(written)[1..]) } else { visible_part(written) }
-}
-
-// This is none for a blank line or a comment.
-spec fn kind_of(written: [u8]) -> Kind? {
-  if is_blank_or_comment(written) { return none }
-  if visible_part(written).starts_with("=") { return :menu }
-  if visible_part(written).starts_with("@") { return :household }
-  if visible_part(written).starts_with("+") { :plus_one } else { :guest }
-}
-
 // FORMAT.md's rule for comments. It looks up from a person's line as far as their household or
 // guest, for the number of a comment that mustn't lie between them.
-spec fn comment_cutting_off(kind: Kind, above: [Str]) -> Int? {
+pub spec fn comment_cutting_off(kind: Kind, above: [Str]) -> Int? {
   last = above.last() else return none
   match kind {
     :menu | :household => return none
     :guest => {
       if kind_of(last) == :household { return none }
       if is_comment(last)
-          and (text_of(last).starts_with("@") or signs.has_household_sign_spec(last)) {
+          and (comment_text_spec(last).starts_with("@") or signs.has_household_sign_spec(last)) {
         return above.size
       }
     }
     :plus_one => {
       if kind_of(last) == :guest { return none }
-      if is_comment(last) and not text_of(last).starts_with("+") { return above.size }
+      if is_comment(last) and not comment_text_spec(last).starts_with("+") { return above.size }
     }
   }
 
@@ -97,24 +66,11 @@ spec fn is_read_from(line: Line, written: [u8]) -> Bool {
   }
 }
 
-spec fn is_measure_of(indent: Indent, blanks: [u8]) -> Bool {
-  match indent {
-    :margin => blanks.size == 0
-    :spaces(count) => 0 < count == blanks.size and every byte in blanks { byte == ' ' }
-    :tabs(count) => 0 < count == blanks.size and every byte in blanks { byte == '\t' }
-    :mixed => (any byte in blanks { byte != ' ' }) and any byte in blanks { byte != '\t' }
-  }
-}
-
 // The numbers of the lines that aren't blank or comments, in order.
 spec fn numbers_to_read(written: [Str]) -> [Int] {
   last = written.last() else return []
   numbers_to_read(written[..written.size - 1])
     + if is_blank_or_comment(last) { [] } else { [written.size] }
-}
-
-spec fn has_control_character(written: Str) -> Bool {
-  written.chars.remaining().any(char => char != '\t' and char.is_unsafe_to_print())
 }
 
 // Leaves out blank lines and comments, though they count in the line numbers.
@@ -194,6 +150,10 @@ fn decode(file: [u8]) -> Str {
   fail Mistake { line_number, problem: :not_utf8 }
 }
 
+spec fn has_control_character(written: Str) -> Bool {
+  written.chars.remaining().any(char => char != '\t' and char.is_unsafe_to_print())
+}
+
 // This goes for comments too, where a lone CR could hide what an editor shows as the next line.
 fn refuse_control_characters(written: Str, line_number: Int) {
   claim fails == has_control_character(written)
@@ -207,24 +167,61 @@ fn refuse_control_characters(written: Str, line_number: Int) {
   }
 }
 
+// The line from its first visible character on.
+spec fn visible_part(written: [u8]) -> [u8] {
+  decreases written.size
+  claim result.size <= written.size
+
+  if written.size > 0 and utf8_whole(written, 0) and is_invisible_spec(utf8_point(written, 0)) {
+    visible_part(written[utf8_width(written[0])..])
+  } else {
+    written
+  }
+}
+
 fn split_blanks(written: Str) -> (Str, Str) {
   claim result.0 + result.1 == written and result.1 == visible_part(written)
 
   unicode.split_prefix_where(written, is_invisible)
 }
 
+spec fn is_invisible_spec(code: Int) -> Bool {
+  0 <= code <= 0x10_ffff
+    and Char.of(u32(code)) is some(char)
+    and (char.is_space() or unicode.is_default_ignorable(char))
+}
+
 pub fn is_invisible(char: Char) -> Bool { char.is_space() or unicode.is_default_ignorable(char) }
 
+// What follows a line's leading `#` signs and blanks.
+pub spec fn comment_text_spec(written: [u8]) -> [u8] {
+  decreases written.size
+
+  if is_comment(written) {
+    comment_text_spec(visible_part(written)[1..])
+  } else {
+    visible_part(written)
+  }
+}
+
 fn comment_text(written: Str) -> Str {
-  claim result == text_of(written)
+  claim result == comment_text_spec(written)
 
   var rest = written
   loop {
-    invariant text_of(rest) == text_of(written)
+    invariant comment_text_spec(rest) == comment_text_spec(written)
 
     visible = split_blanks(rest).1
     rest = visible.strip_prefix("#") else return visible
   }
+}
+
+// This is none for a blank line or a comment.
+pub spec fn kind_of(written: [u8]) -> Kind? {
+  if is_blank_or_comment(written) { return none }
+  if visible_part(written).starts_with("=") { return :menu }
+  if visible_part(written).starts_with("@") { return :household }
+  if visible_part(written).starts_with("+") { :plus_one } else { :guest }
 }
 
 fn split_marker(content: Str) -> (Kind, Str) {
@@ -234,39 +231,18 @@ fn split_marker(content: Str) -> (Kind, Str) {
   (:guest, content)
 }
 
+spec fn is_measure_of(indent: Indent, blanks: [u8]) -> Bool {
+  match indent {
+    :margin => blanks.size == 0
+    :spaces(count) => 0 < count == blanks.size and every byte in blanks { byte == ' ' }
+    :tabs(count) => 0 < count == blanks.size and every byte in blanks { byte == '\t' }
+    :mixed => (any byte in blanks { byte != ' ' }) and any byte in blanks { byte != '\t' }
+  }
+}
+
 fn measure(blanks: Str) -> Indent {
   if blanks.is_empty() { return :margin }
   if blanks.bytes.all(byte => byte == ' ') { return :spaces(blanks.size) }
   if blanks.bytes.all(byte => byte == '\t') { return :tabs(blanks.size) }
   :mixed
-}
-
-// Whether `edited` is `original` with any of its lines turned into comments.
-pub spec fn is_commented_out(edited: [Str], original: [Str]) -> Bool {
-  edited.size == original.size and every at, line in edited {
-    line == original[at] or (is_comment(line) and text_of(line) == text_of(original[at]))
-  }
-}
-
-// The number of the line that a person belongs to: a guest's household, or a plus-one's guest.
-pub spec fn owner(kind: Kind, above: [Str]) -> Int? {
-  last = above.last() else return none
-  if kind == :guest and kind_of(last) == :household { return above.size }
-  if kind == :plus_one and kind_of(last) == :guest { return above.size }
-  owner(kind, above[..above.size - 1])
-}
-
-// As far down as line `count`, anyone whom no comment cuts off has the owner that they had.
-pub proof fn keeps_owners(edited: [Str], original: [Str], count: Int) {
-  require is_commented_out(edited, original), 0 <= count <= edited.size
-  decreases count
-  claim every at in 0..=count {
-    every kind: Kind {
-      if comment_cutting_off(kind, edited[..at]) is none {
-        owner(kind, edited[..at]) == owner(kind, original[..at])
-      }
-    }
-  }
-
-  if count > 0 { keeps_owners(edited, original, count - 1) }
 }

@@ -1,5 +1,4 @@
 // Lays out the caterer's sheet: who eats what, and who's still to reply.
-import ./entries
 import ./households { GuestList, Household }
 import ./meals
 import ./roll { Person }
