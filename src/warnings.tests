@@ -301,3 +301,20 @@ test "an unnamed plus-one never gets the comment warning" {
   expect warnings("@ yes\n  Ann\n    +{each("", " ?", "1", " (Guest)", " [TBC]", " <date>")}")
     .is_empty()
 }
+
+test "one line's warnings always come in the same order" {
+  about_the_name: List<Text> = [
+    "warning: this looks like more than one person, but a line counts as one",
+    not_a_letter,
+    "warning: this name has a digit in it. An address belongs on the @ line",
+  ]
+
+  expect warnings("@ a\n  (Al & yes2)\n    + (Al & yes2) | yes")
+    == ["line 2: warning: this isn't counted, as the yes is misplaced. Write NAME | REPLY | MEAL"]
+      + about_the_name.map(warning => "line 2: {warning}")
+      + about_the_name.map(warning => "line 3: {warning}")
+      + [
+        "line 3: warning: (Al & yes2) is also on line 2, and is taken to be a different person",
+        "line 3: warning: this named plus-one is counted, though (Al & yes2) hasn't accepted",
+      ]
+}
