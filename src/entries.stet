@@ -247,9 +247,9 @@ fn read_rsvp(line: Line, fields: [Text], name_ends_in_reply: Bool) -> Rsvp {
     fail line.mistake(:unknown_reply(written_reply))
   }
 
-  meal = fields.get(2) else ""
+  meal_key = key(fields.get(2) else "")
+  meal_words = spelling.without_punctuation(meal_key)
   note = fields.get(3) else ""
-  meal_words = wording(meal)
   if reply_key.is_empty()
       and (name_ends_in_reply or is_reply(meal_words) or is_reply(wording(note))) {
     fail line.mistake(:misplaced_reply)
@@ -257,7 +257,7 @@ fn read_rsvp(line: Line, fields: [Text], name_ends_in_reply: Bool) -> Rsvp {
 
   Rsvp {
     reply: reply else :awaited,
-    meal: if is_undecided(meal_words) { none } else { key(meal) },
+    meal: if is_undecided(meal_words) { none } else { meal_key },
     note: if is_blank(note) { none } else { note },
     follows_household: reply_key.is_empty(),
   }

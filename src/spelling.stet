@@ -34,6 +34,7 @@ fn without_case(text: Str) -> Text {
 // gaps up would take the name "T. Ba" for a placeholder.
 pub fn wording(field: Str) -> Text { without_punctuation(key(field)) }
 
+// This gives the wording of a field whose key is already known.
 pub fn without_punctuation(text: Str) -> Text {
   tidy(unicode.split_where(text, is_punctuation).join(" "))
 }

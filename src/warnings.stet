@@ -6,7 +6,7 @@ import unicode
 import ./entries { HouseholdLine }
 import ./households { Household }
 import ./roll { Person }
-import ./spelling { key, wording }
+import ./spelling { key, without_punctuation }
 
 type Doubt =
   | reply_like_first_field
@@ -65,7 +65,7 @@ fn own_name(person: Person) -> Str? {
 fn has_reply_like_first_field(line: HouseholdLine) -> Bool {
   if line.reply != :awaited { return false }
   field_key = key(line.first_field)
-  begins_with_reply = entries.is_reply(wording(line.first_field).cut(' ').0)
+  begins_with_reply = entries.is_reply(without_punctuation(field_key).cut(' ').0)
   field_key == "?" or (begins_with_reply and not begins_with_house_number(field_key))
 }
 
@@ -93,9 +93,9 @@ fn has_misplaced_yes(person: Person, name_key: Str) -> Bool {
 
 fn has_several_people(name_key: Str) -> Bool { has_word(name_key, "and") or name_key.has('&') }
 
-// Here a word ends at anything but a letter, while `wording` keeps digits and pictures in it. That
-// one decides what a field means, so it mustn't take "yes2" for a reply. A warning only asks for a
-// second look, so it should notice the yes there.
+// Here a word ends at anything but a letter, while `spelling.wording` keeps digits and pictures in
+// it. That one decides what a field means, so it mustn't take "yes2" for a reply. A warning only
+// asks for a second look, so it should notice the yes there.
 fn has_word(text: Str, word: Str) -> Bool {
   unicode.split_where(text, char => not unicode.is_letter(char)).has(word)
 }
