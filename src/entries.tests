@@ -1,4 +1,4 @@
-import ./helpers { single_spaced }
+import ./helpers { single_spaced, verdict_of }
 import ./lines { split }
 import ./spelling { key, tidy }
 
@@ -18,10 +18,7 @@ fn plus_one_name(line: Str) -> Text? {
   plus_one.name
 }
 
-fn refusal(line: Str) -> Text {
-  _ = entry(line) catch mistake { return mistake.message() }
-  "accepted"
-}
+fn line_verdict(line: Str) -> Text { verdict_of(() => entry(line)) }
 
 test "an address has a line for each field that isn't blank" {
   expect entry("@ 12  Elm St #4 || Salem, OR |")
@@ -78,7 +75,7 @@ test "a household's line is refused exactly when a # has a gap and then a letter
   rest = tokens.map(token => "{token.written}").join("")
   shape = single_spaced(tokens.map(token => "{token.shape}"))
   for start in ["@", "@ yes ", "@ no | Elm St"] {
-    expect refusal("{start}{rest}")
+    expect line_verdict("{start}{rest}")
       == if shape.contains("# a") {
         "line 1: a comment (#) needs a line of its own"
       } else {
@@ -93,14 +90,15 @@ test "a menu has a dish for each field that isn't blank, spelled as a meal is" {
 }
 
 test "a menu needs dishes that all differ, and that are all meals" {
-  expect refusal(each("=", "= | \u{200b} |"))
+  expect line_verdict(each("=", "= | \u{200b} |"))
     == "line 1: this menu has no dishes. Write = DISH | DISH"
-  expect refusal("= Kid’s  meal | beef | KID'S MEAL")
+  expect line_verdict("= Kid’s  meal | beef | KID'S MEAL")
     == "line 1: \"kid's meal\" is on the menu twice"
-  expect refusal(each("= fish # or beef", "= fish | #"))
+  expect line_verdict(each("= fish # or beef", "= fish | #"))
     == "line 1: a comment (#) needs a line of its own"
   for dish in ["?", "-", "Undecided", "unknown", "TBA", "T.B.C.", "(tbd)"] {
-    expect refusal("= fish | {dish}") == "line 1: \"{dish}\" can't be a dish, as it means undecided"
+    expect line_verdict("= fish | {dish}")
+      == "line 1: \"{dish}\" can't be a dish, as it means undecided"
   }
 }
 
@@ -147,7 +145,7 @@ test "a placeholder isn't a name" {
   name =
     each("", "?", "1", "one", "Plus One", "plus-one", "Guest", "unknown", "TBA", "tbd", "\u{200b}")
   expect plus_one_name("+{name} | yes") is none
-  expect refusal("{name} | yes")
+  expect line_verdict("{name} | yes")
     == "line 1: a guest needs a name. For a plus-one, write + on a line beneath their guest"
   expect plus_one_name("+ Christopher Guest") == "Christopher Guest"
 }
@@ -226,7 +224,7 @@ test "a stand-in is never a name, and only tbc is an undecided meal" (
 
   for phrase in only_names + ["TBC", "t b c"] {
     expect plus_one_name("+ {marks.apply(phrase)} | yes") is none
-    expect refusal("{marks.apply(phrase)} | yes").starts_with("line 1: a guest needs a name")
+    expect line_verdict("{marks.apply(phrase)} | yes").starts_with("line 1: a guest needs a name")
   }
 
   for phrase in only_names {
@@ -256,29 +254,30 @@ test "a name that's more than a stand-in stays a name" (number: u64, marks: Punc
 }
 
 test "a line that could be miscounted is refused" {
-  expect refusal("+2 | yes")
+  expect line_verdict("+2 | yes")
     == "line 1: \"2\" isn't a name. Give each person a line, with ? for an unnamed plus-one"
-  expect refusal("+{each("-", "??", "-1")} | yes").contains("isn't a name")
-  expect refusal("Ann +1 | yes")
+  expect line_verdict("+{each("-", "??", "-1")} | yes").contains("isn't a name")
+  expect line_verdict("Ann +1 | yes")
     == "line 1: a name can't have a + in it. A plus-one goes on a line beneath their guest"
-  expect refusal("Ann | fish")
+  expect line_verdict("Ann | fish")
     == "line 1: \"fish\" isn't a reply. Write yes or no, or leave it blank"
-  expect refusal("Ann | yes | fish | No nuts |{each(" beef", "")}")
+  expect line_verdict("Ann | yes | fish | No nuts |{each(" beef", "")}")
     == "line 1: too many fields. Write NAME | REPLY | MEAL | NOTE"
-  expect refusal("Ann | yes | fish | Table #4") == "line 1: a comment (#) needs a line of its own"
-  expect refusal(each("+ # ask Ann", "Ann | yes # phoned", "Ann | yes | fish # no nuts"))
+  expect line_verdict("Ann | yes | fish | Table #4")
+    == "line 1: a comment (#) needs a line of its own"
+  expect line_verdict(each("+ # ask Ann", "Ann | yes # phoned", "Ann | yes | fish # no nuts"))
     == "line 1: a comment (#) needs a line of its own"
 }
 
 test "a count is never taken for part of one person's name" (count: u16, marks: Punctuation) {
   for marker in ["", "+", "+ "] {
     for people in ["guests", "Guest", "kids", "Tom Walsh", "李明"] {
-      expect refusal("{marker}{marks.apply("{count} {people}")} | yes")
+      expect line_verdict("{marker}{marks.apply("{count} {people}")} | yes")
         .starts_with("line 1: a name can't begin with a number")
     }
 
     for name in ["{count}nd Lt Ann Lee", "{count}LT Lee", "Tom Walsh {count}"] {
-      expect refusal("{marker}{marks.apply(name)} | yes") == "accepted"
+      expect line_verdict("{marker}{marks.apply(name)} | yes") == "accepted"
     }
   }
 }
@@ -309,9 +308,9 @@ test "a blank reply is refused exactly when a yes or no ends the name, or is the
           ("{marker}Ann | {reply} | fish | {text}", phrase.is_reply),
         ] {
           if is_misplaced and reply is "" | "\u{200b}" {
-            expect refusal(line).starts_with("line 1: this yes or no is misplaced")
+            expect line_verdict(line).starts_with("line 1: this yes or no is misplaced")
           } else {
-            expect refusal(line) == "accepted"
+            expect line_verdict(line) == "accepted"
           }
         }
       }
@@ -323,5 +322,6 @@ test "a word that only resembles a placeholder or a reply isn't taken for one" {
   name = each("Guest Lee", "Tba Ng", "Onegin", "Uno")
   expect plus_one_name("+ {name} | yes") == name
   expect rsvp_of("Ann | yes | unknown fish").meal == "unknown fish"
-  expect refusal("Ann | {each("yes?", "y", "not yet", "yes no", "tbd")}").contains("isn't a reply")
+  expect line_verdict("Ann | {each("yes?", "y", "not yet", "yes no", "tbd")}")
+    .contains("isn't a reply")
 }

@@ -1,9 +1,8 @@
+import ./helpers { verdict_of }
+
 fn indent_of(line: Str) -> Indent { split(line)[0].indent }
 
-fn refusal(file: [u8]) -> Text {
-  _ = split(file) catch mistake { return mistake.message() }
-  "accepted"
-}
+fn split_verdict(file: [u8]) -> Text { verdict_of(() => split(file)) }
 
 test "a line's first character gives its kind" {
   expect split("@ 1 Elm St #4\n  Ann | yes\n    + Bo") == [
@@ -30,12 +29,14 @@ test "only all spaces or all tabs can be measured" {
 }
 
 test "bytes that aren't UTF-8 are refused with their line" {
-  expect refusal(concat(["@ Elm St\n\n  Ren", [0xe9], "\n  Bo\n"]))
+  expect split_verdict(concat(["@ Elm St\n\n  Ren", [0xe9], "\n  Bo\n"]))
     == "line 3: this isn't UTF-8 text. Save the list as plain text in UTF-8"
 }
 
 test "control characters are refused, even in a comment" {
-  expect refusal("@ Elm St\n  Ann\u{1b}[2J") == "line 2: remove the hidden control character U+001B"
-  expect refusal("# list\r@ Elm St\r") == "line 1: remove the hidden control character U+000D"
-  expect refusal("# list\u{2028}@ Elm St") == "line 1: remove the hidden control character U+2028"
+  expect split_verdict("@ Elm St\n  Ann\u{1b}[2J")
+    == "line 2: remove the hidden control character U+001B"
+  expect split_verdict("# list\r@ Elm St\r") == "line 1: remove the hidden control character U+000D"
+  expect split_verdict("# list\u{2028}@ Elm St")
+    == "line 1: remove the hidden control character U+2028"
 }

@@ -1,5 +1,9 @@
 // These tests run the real main on a simulated machine.
 import server/scenarios { CommandResult, run_command, start_command }
+import ./helpers {
+  counted_without_guest, digit_in_name, misplaced_yes, repeated_name, reply_in_later_field,
+  reply_like_first_field,
+}
 
 const example: [u8] = embed "../example.txt"
 
@@ -72,7 +76,7 @@ test "a warning goes to standard error, and doesn't stop the run" with scenarios
   with_tool(() => {
     expect run_command("-", input: "@ Elm St\n  Ann | yes\n  Ann | yes\n") == CommandResult {
       stdout: "ENVELOPES\n\nAnn and Ann\nElm St\n\nMEALS\n\nundecided  2\nTotal      2\n",
-      stderr: "guestlist: line 3: warning: Ann is also on line 2, and is taken to be a different person\n",
+      stderr: "guestlist: line 3: {repeated_name("Ann", 2)}\n",
     }
   })
 }
@@ -200,7 +204,7 @@ test "a wrapped address gets a warning, and the report stays as it is" with scen
       == CommandResult {
         stdout: "ENVELOPES\n\nSalem, OR 97301 and Ann Lee\n12 Elm Street\n\n"
           + "MEALS\n\nfish       1\nundecided  0\nTotal      1\n",
-        stderr: "guestlist: line 2: warning: this name has a digit in it. An address belongs on the @ line\n",
+        stderr: "guestlist: line 2: {digit_in_name}\n",
       }
   })
 }
@@ -209,7 +213,7 @@ test "a yes among the meal's words gets a warning, and isn't counted" with scena
   with_tool(() => {
     expect run_command("-", input: "@ 12 Elm Street\n  Ann Lee | | yes, fish\n") == CommandResult {
       stdout: "ENVELOPES\n\nAnn Lee\n12 Elm Street\n\nMEALS\n\nundecided  0\nTotal      0\n",
-      stderr: "guestlist: line 2: warning: this isn't counted, as the yes is misplaced. Write NAME | REPLY | MEAL\n",
+      stderr: "guestlist: line 2: {misplaced_yes}\n",
     }
   })
 }
@@ -254,8 +258,7 @@ const list_with_menu = """
       + Ed Ruiz | yes | veg curry |
   """
 
-const ed_warning =
-  "guestlist: line 10: warning: this named plus-one is counted, though Di Park hasn't accepted\n"
+const ed_warning = "guestlist: line 10: {counted_without_guest("Di Park")}\n"
 
 test "the totals have a row for every dish, in the menu's order" with scenarios {
   with_tool(() => {
@@ -365,7 +368,7 @@ test "a yes in the note stops the run, or beside a ? gets a warning" with scenar
     expect run_command("--caterer -", input: "@ 12 Elm Street\n  Ann Lee | ? | fish | Yes\n")
       == CommandResult {
         stdout: "undecided: 0\nTotal: 0\n\nAwaited: 1\n  Ann Lee | Yes\nAt most: 1\n",
-        stderr: "guestlist: line 2: warning: this isn't counted, as the yes is misplaced. Write NAME | REPLY | MEAL\n",
+        stderr: "guestlist: line 2: {misplaced_yes}\n",
       }
   })
 }
@@ -472,7 +475,7 @@ test "under a household's no, a misplaced yes still stops the run or gets its wa
     expect run_command("--caterer -", input: "@ no | 12 Elm Street\n  Ann Lee | | yes, fish\n")
       == CommandResult {
         stdout: "undecided: 0\nTotal: 0\n\nAwaited: 0\nAt most: 0\n",
-        stderr: "guestlist: line 2: warning: this isn't counted, as the yes is misplaced. Write NAME | REPLY | MEAL\n",
+        stderr: "guestlist: line 2: {misplaced_yes}\n",
       }
   })
 }
@@ -483,7 +486,7 @@ test "a yes later in a household's line stays in the address, with a warning" wi
     expect run_command("-", input: list) == CommandResult {
       stdout: "ENVELOPES\n\nAnn Lee\nNo. 10 Mill Lane\n\nDi Park\n4 Oak Road\nyes\n\n"
         + "MEALS\n\nfish       1\nundecided  0\nTotal      1\n",
-      stderr: "guestlist: line 3: warning: this yes or no is taken as part of the address. A household's reply goes first: @ REPLY | ADDRESS\n",
+      stderr: "guestlist: line 3: {reply_in_later_field}\n",
     }
   })
 }
@@ -558,9 +561,6 @@ test "a remark at the end of a household's line stops the run" with scenarios {
   })
 }
 
-const reply_as_address = "warning: the first field looks like a reply, but is taken as part of "
-  + "the address. Write @ REPLY | ADDRESS, where REPLY is just yes or no"
-
 test "a first field that only looks like a reply stays address, with a warning" with scenarios {
   (fields, address) = each(
     ("yes, 12 Elm Street", "yes, 12 Elm Street"),
@@ -574,7 +574,7 @@ test "a first field that only looks like a reply stays address, with a warning" 
     expect run_command("-", input: list) == CommandResult {
       stdout: "ENVELOPES\n\nDi Park\nNo. 10 Mill Lane\n\nAnn Lee\n{address}\n\n"
         + "MEALS\n\nfish       1\nundecided  0\nTotal      1\n",
-      stderr: "guestlist: line 3: {reply_as_address}\n",
+      stderr: "guestlist: line 3: {reply_like_first_field}\n",
     }
   })
 }
@@ -634,7 +634,7 @@ test "a name that's typed in two ways is two people, with a warning" with scenar
     expect run_command("--caterer -", input: list) == CommandResult {
       stdout: "beef: 1\n  pat o'neil\nfish: 1\n  Pat O’Neil\nundecided: 0\nTotal: 2\n\n"
         + "Awaited: 0\nAt most: 2\n",
-      stderr: "guestlist: line 4: warning: pat o'neil is also on line 2, and is taken to be a different person\n",
+      stderr: "guestlist: line 4: {repeated_name("pat o'neil", 2)}\n",
     }
   })
 }
@@ -644,7 +644,7 @@ test "a yes after a blank first field stays in the address, with a warning" with
     expect run_command("-", input: "@ | yes | 1 Elm Street\n  Ann Lee | | fish\n")
       == CommandResult {
         stdout: "ENVELOPES\n\nAnn Lee\nyes\n1 Elm Street\n\nMEALS\n\nundecided  0\nTotal      0\n",
-        stderr: "guestlist: line 1: warning: this yes or no is taken as part of the address. A household's reply goes first: @ REPLY | ADDRESS\n",
+        stderr: "guestlist: line 1: {reply_in_later_field}\n",
       }
   })
 }
@@ -654,7 +654,7 @@ test "a yes that's joined to a digit gets a warning, and doesn't stop the run" w
     expect run_command("--caterer -", input: "@ 1 Elm Street\n  Ann Lee | | fish | yes2\n")
       == CommandResult {
         stdout: "undecided: 0\nTotal: 0\n\nAwaited: 1\n  Ann Lee | yes2\nAt most: 1\n",
-        stderr: "guestlist: line 2: warning: this isn't counted, as the yes is misplaced. Write NAME | REPLY | MEAL\n",
+        stderr: "guestlist: line 2: {misplaced_yes}\n",
       }
   })
 }

@@ -1,12 +1,7 @@
-import ./households { parse }
-
-fn verdict(list: Str) -> Text {
-  _ = parse(list) catch mistake { return mistake.message() }
-  "accepted"
-}
+import ./helpers { list_verdict }
 
 test "the message gives the line, the meal and the dishes" {
-  expect verdict("= Fish | veg  curry\n@ a\n  Ann | yes | Fish, no nuts")
+  expect list_verdict("= Fish | veg  curry\n@ a\n  Ann | yes | Fish, no nuts")
     == "line 3: \"fish, no nuts\" isn't on the menu (fish | veg curry). A note goes in the fourth field"
 }
 
@@ -23,9 +18,9 @@ test "the meal of anyone who's counted or awaited is checked" {
   )
 
   above = "= fish\n@ a\n  Ann | {guest}\n"
-  expect verdict("{above}{person} | lamb").starts_with("line 4: \"lamb\" isn't on the menu")
+  expect list_verdict("{above}{person} | lamb").starts_with("line 4: \"lamb\" isn't on the menu")
   for meal in ["FISH", "", "?", "Undecided", "T.B.C."] {
-    expect verdict("{above}{person} | {meal} | lamb") == "accepted"
+    expect list_verdict("{above}{person} | {meal} | lamb") == "accepted"
   }
 }
 
@@ -39,16 +34,16 @@ test "nobody else's meal is checked" {
     ("no", "    + ? |"),
   )
 
-  expect verdict("= fish\n@ a\n  Ann | {guest}\n{person} | lamb") == "accepted"
+  expect list_verdict("= fish\n@ a\n  Ann | {guest}\n{person} | lamb") == "accepted"
 }
 
 test "the first such line is reported, whether that person is counted or awaited" {
   (first, second) = each(("yes", ""), ("", "yes"))
-  expect verdict("= fish\n@ a\n  Ann | {first} | lamb\n  Bo | {second} | beef")
+  expect list_verdict("= fish\n@ a\n  Ann | {first} | lamb\n  Bo | {second} | beef")
     .starts_with("line 3: ")
 }
 
 test "any other mistake is reported ahead of a meal that isn't on the menu" {
   line = each("  Bo | maybe", "  = beef", "= beef", "@ b", "Bo", "  Bo | | | |", "  Bo\u{7}")
-  expect verdict("= fish\n@ a\n  Ann | yes | lamb\n{line}").starts_with("line 4: ")
+  expect list_verdict("= fish\n@ a\n  Ann | yes | lamb\n{line}").starts_with("line 4: ")
 }

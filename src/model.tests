@@ -1,4 +1,5 @@
 // Compares the whole pipeline with a plain model, on lists that are generated and then written out.
+import ./helpers { list_verdict }
 import ./households { parse }
 import ./report { render }
 import ./sheet
@@ -303,11 +304,6 @@ fn model_totals(steps: [Step], listed: [Text]) -> Text {
   totals + "Total      {served.size}\n"
 }
 
-fn refusal(list: Str) -> Text {
-  _ = parse(list) catch mistake { return mistake.message() }
-  "accepted"
-}
-
 test "the whole report matches the model" (
   home: Home,
   first: Choice,
@@ -320,7 +316,7 @@ test "the whole report matches the model" (
 
   // Each comment that leaves someone unclear stops the run, until it's taken out.
   while first_left_behind(lines) is some((person, comment)) {
-    expect refusal(editor.save(lines))
+    expect list_verdict(editor.save(lines))
       .starts_with("line {person + 1}: unclear indentation: the comment on line {comment + 1} ")
     lines.remove(comment)
   }
@@ -430,7 +426,7 @@ test "with a menu, the report and the sheet, or else the refusal, match the mode
     list = editor.save(["{menu.written}"] + lines)
     allowed = menu.dishes() + ["undecided"]
     if diners(steps).first_where(diner => not allowed.has(diner.choice.dish.shown)) is some(diner) {
-      expect refusal(list).starts_with(
+      expect list_verdict(list).starts_with(
         "line {people_lines(lines)[diner.at]}: \"{diner.choice.dish.shown}\" isn't on the menu"
       )
       continue
@@ -456,7 +452,7 @@ test "the first misplaced reply stops the run, whatever its household said" (
       has_misplaced_reply(choice)
   }) else return
 
-  expect refusal(editor.save(["= fish"] + lines))
+  expect list_verdict(editor.save(["= fish"] + lines))
     .starts_with("line {people_lines(lines)[at]}: this yes or no is misplaced")
 }
 

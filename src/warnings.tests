@@ -1,3 +1,7 @@
+import ./helpers {
+  counted_without_guest, digit_in_name, misplaced_yes, no_letter_first, repeated_name,
+  reply_in_later_field, reply_like_first_field, several_people,
+}
 import ./households { parse }
 import ./mistakes { Mistake }
 
@@ -12,29 +16,28 @@ test "a family's name gets no warning" { expect warnings("@ a\n  The Lees | yes"
 
 test "a name that's listed twice" {
   expect warnings("@ a\n  Ann Lee | yes\n@ b\n  Bob | yes\n    + ann  LEE | yes")
-    == ["line 5: warning: ann LEE is also on line 2, and is taken to be a different person"]
+    == ["line 5: {repeated_name("ann LEE", 2)}"]
 }
 
 test "a name that's listed twice, and typed in two ways" {
   (one_way, another) = each(("Pat O’Neil", "Pat O'Neil"), ("Jan Weiß", "JAN WEISS"))
   expect warnings("@ a\n  {one_way} | yes\n@ b\n  {another} | yes")
-    == ["line 4: warning: {another} is also on line 2, and is taken to be a different person"]
+    == ["line 4: {repeated_name(another, 2)}"]
 }
 
 test "two people on one line" {
   expect warnings("@ a\n  {each("Ann and Bob", "Mr & Mrs Lee", "Ann and Guest")} | yes")
-    == ["line 2: warning: this looks like more than one person, but a line counts as one"]
+    == ["line 2: {several_people}"]
 }
 
 test "a yes that isn't in the reply's field" {
   line = each("Ann, yes, fish", "Ann Yes | ?", "Ann | ? | yes", "Ann | ? | fish | Yes")
-  expect warnings("@ a\n  {line}")
-    == ["line 2: warning: this isn't counted, as the yes is misplaced. Write NAME | REPLY | MEAL"]
+  expect warnings("@ a\n  {line}") == ["line 2: {misplaced_yes}"]
 }
 
 test "a named plus-one who's coming without their guest" {
   expect warnings("@ a\n  Ann | {each("no", "")}\n    + her boyfriend | yes")
-    == ["line 3: warning: this named plus-one is counted, though Ann hasn't accepted"]
+    == ["line 3: {counted_without_guest("Ann")}"]
 }
 
 test "warnings come in the order of their lines, and a repeat names the first of them" {
@@ -52,11 +55,11 @@ test "warnings come in the order of their lines, and a repeat names the first of
       ANN | no
     """)
     == [
-      "line 5: warning: this looks like more than one person, but a line counts as one",
-      "line 5: warning: this named plus-one is counted, though Ann hasn't accepted",
-      "line 6: warning: ann is also on line 3, and is taken to be a different person",
-      "line 9: warning: this isn't counted, as the yes is misplaced. Write NAME | REPLY | MEAL",
-      "line 11: warning: ANN is also on line 3, and is taken to be a different person",
+      "line 5: {several_people}",
+      "line 5: {counted_without_guest("Ann")}",
+      "line 6: {repeated_name("ann", 3)}",
+      "line 9: {misplaced_yes}",
+      "line 11: {repeated_name("ANN", 3)}",
     ]
 }
 
@@ -77,7 +80,7 @@ test "a named person gets the address warning exactly when their name has a digi
 ) {
   name = "Salem" + pieces.map(piece => "{piece.written}").join("")
   expected: List<Text> = if pieces.any(piece => piece.is_digit) {
-    ["line 3: warning: this name has a digit in it. An address belongs on the @ line"]
+    ["line 3: {digit_in_name}"]
   } else {
     []
   }
@@ -90,10 +93,8 @@ test "a named person gets the address warning exactly when their name has a digi
 }
 
 test "a title with a digit gets the address warning, and an unnamed plus-one doesn't" {
-  expect warnings("@ a\n  2nd Lt. Lee\n    +1\n    + plus 1\n    + Guest 2\n    + Guest 2") == [
-    "line 2: {not_a_letter}",
-    "line 2: warning: this name has a digit in it. An address belongs on the @ line",
-  ]
+  expect warnings("@ a\n  2nd Lt. Lee\n    +1\n    + plus 1\n    + Guest 2\n    + Guest 2")
+    == ["line 2: {no_letter_first}", "line 2: {digit_in_name}"]
 }
 
 table Word    | written: Str | is_yes: Bool {
@@ -141,7 +142,7 @@ test "unless the run stops, a yes in the name or meal of someone with no reply g
       }
 
       expected: List<Text> = if has_yes and reply is "" | "?" {
-        ["line 3: warning: this isn't counted, as the yes is misplaced. Write NAME | REPLY | MEAL"]
+        ["line 3: {misplaced_yes}"]
       } else {
         []
       }
@@ -162,7 +163,7 @@ test "a yes in the note gets that one warning too" (note: List<(Gap, Word)>, mea
       }
 
       expected: List<Text> = if has_yes and reply is "" | "?" {
-        ["line 3: warning: this isn't counted, as the yes is misplaced. Write NAME | REPLY | MEAL"]
+        ["line 3: {misplaced_yes}"]
       } else {
         []
       }
@@ -181,7 +182,7 @@ test "a misplaced yes goes by the person's own line, unless their household's ye
     "    + ? | {reply} | | yes please",
   )
   expected: List<Text> = if reply == "?" or (reply == "" and household == "no") {
-    ["line 3: warning: this isn't counted, as the yes is misplaced. Write NAME | REPLY | MEAL"]
+    ["line 3: {misplaced_yes}"]
   } else {
     []
   }
@@ -191,33 +192,27 @@ test "a misplaced yes goes by the person's own line, unless their household's ye
 
 test "an unnamed plus-one who takes a yes, but isn't counted, is warned of a misplaced one" {
   expect warnings("@ yes\n  Ann | {each("no", "?")}\n    + ? | | yes, fish")
-    == ["line 3: warning: this isn't counted, as the yes is misplaced. Write NAME | REPLY | MEAL"]
+    == ["line 3: {misplaced_yes}"]
 }
 
 test "a named plus-one's warning goes by the replies that they and their guest take" {
   expect warnings("@ yes\n  Ann\n    + Bo\n    + Cy | yes").is_empty()
   list =
     each("@ yes\n  Ann | no\n    + Bo", "@ yes\n  Ann | ?\n    + Bo", "@ no\n  Ann\n    + Bo | yes")
-  expect warnings(list)
-    == ["line 3: warning: this named plus-one is counted, though Ann hasn't accepted"]
+  expect warnings(list) == ["line 3: {counted_without_guest("Ann")}"]
 }
 
 test "a later field that's just yes or no gets one warning, at its household's line" {
   fields =
     each("Elm St | yes", "Elm St |NO| Salem", "| yes", "yes | no", "a | yes | no", "a | N\u{ad}o")
-  expect warnings("@ a\n  Ann\n\n@ {fields}\n  Ann") == [
-    "line 4: warning: this yes or no is taken as part of the address. A household's reply goes first: @ REPLY | ADDRESS",
-    "line 5: warning: Ann is also on line 2, and is taken to be a different person",
-  ]
+  expect warnings("@ a\n  Ann\n\n@ {fields}\n  Ann")
+    == ["line 4: {reply_in_later_field}", "line 5: {repeated_name("Ann", 2)}"]
 }
 
 test "no other field of a household's line gets a warning" {
   fields = each("yes", "No | Elm St", "Elm St | ?", "Flat 2 | No. 10", "a | Yes Road | No. | Nome")
   expect warnings("@ {fields}\n  Ann").is_empty()
 }
-
-const reply_as_address = "line 1: warning: the first field looks like a reply, but is taken as "
-  + "part of the address. Write @ REPLY | ADDRESS, where REPLY is just yes or no"
 
 test "a first field gets a warning exactly when it begins with a reply, and isn't just that" (
   before: Gap?,
@@ -226,7 +221,12 @@ test "a first field gets a warning exactly when it begins with a reply, and isn'
 ) {
   field = "{before?.written else ""}{first.written}{phrase(rest)}"
   is_alone = before is none | some(:space) and rest.is_empty()
-  expected: List<Text> = if first.is_reply() and not is_alone { [reply_as_address] } else { [] }
+  expected: List<Text> = if first.is_reply() and not is_alone {
+    ["line 1: {reply_like_first_field}"]
+  } else {
+    []
+  }
+
   expect warnings("@ {field} | Salem\n  Ann") == expected
 
   // Any later field that has more than a reply in it is plain address.
@@ -243,24 +243,20 @@ test "only No. with a full stop and a number is taken for a house's number" (num
   }
 
   for start in ["No ", "No, ", "Yes. ", "No. Flat ", "No. | ", "yes, No. "] {
-    expect warnings("@ {start}{number} Mill Lane\n  Ann") == [reply_as_address]
+    expect warnings("@ {start}{number} Mill Lane\n  Ann") == ["line 1: {reply_like_first_field}"]
   }
 }
 
 test "a ? gets that warning only if it's the whole of the first field" {
-  expect warnings("@{each("?", " ? | Elm St", " \u{200b}? |")}\n  Ann") == [reply_as_address]
+  expect warnings("@{each("?", " ? | Elm St", " \u{200b}? |")}\n  Ann")
+    == ["line 1: {reply_like_first_field}"]
   expect warnings("@ {each("? Elm St", "??", "| ?", "yes | ?")}\n  Ann").is_empty()
 }
 
 test "a doubtful first field and a later yes get a warning each" {
-  expect warnings("@ ? | Yes\n  Ann") == [
-    reply_as_address,
-    "line 1: warning: this yes or no is taken as part of the address. A household's reply goes first: @ REPLY | ADDRESS",
-  ]
+  expect warnings("@ ? | Yes\n  Ann")
+    == ["line 1: {reply_like_first_field}", "line 1: {reply_in_later_field}"]
 }
-
-const not_a_letter =
-  "warning: this doesn't begin with a letter, but is taken to be a person. A comment begins with #"
 
 table Opening | written: Str | is_letter: Bool? {
   capital     | "B"          | true
@@ -284,7 +280,7 @@ test "a named person gets the comment warning exactly when what shows first isn'
 ) {
   name = openings.map(opening => "{opening.written}").join("") + "Bob"
   begins_with_letter = openings.filter_map(opening => opening.is_letter).first() else true
-  expected: List<Text> = if begins_with_letter { [] } else { ["line 3: {not_a_letter}"] }
+  expected: List<Text> = if begins_with_letter { [] } else { ["line 3: {no_letter_first}"] }
 
   // Anything that doesn't show would be part of a guest's indentation.
   guest = "  {unicode.trim_where(name, char => char is ' ' | '\u{200b}')}"
@@ -303,18 +299,14 @@ test "an unnamed plus-one never gets the comment warning" {
 }
 
 test "one line's warnings always come in the same order" {
-  about_the_name: List<Text> = [
-    "warning: this looks like more than one person, but a line counts as one",
-    not_a_letter,
-    "warning: this name has a digit in it. An address belongs on the @ line",
-  ]
+  about_the_name: List<Text> = [several_people, no_letter_first, digit_in_name]
 
   expect warnings("@ a\n  (Al & yes2)\n    + (Al & yes2) | yes")
-    == ["line 2: warning: this isn't counted, as the yes is misplaced. Write NAME | REPLY | MEAL"]
+    == ["line 2: {misplaced_yes}"]
       + about_the_name.map(warning => "line 2: {warning}")
       + about_the_name.map(warning => "line 3: {warning}")
       + [
-        "line 3: warning: (Al & yes2) is also on line 2, and is taken to be a different person",
-        "line 3: warning: this named plus-one is counted, though (Al & yes2) hasn't accepted",
+        "line 3: {repeated_name("(Al & yes2)", 2)}",
+        "line 3: {counted_without_guest("(Al & yes2)")}",
       ]
 }
