@@ -1,8 +1,8 @@
 // These tests run the real main on a simulated machine.
 import server/scenarios { CommandResult, run_command, start_command }
 import ./helpers {
-  counted_without_guest, digit_in_name, misplaced_yes, repeated_name, reply_in_later_field,
-  reply_like_first_field,
+  counted_without_guest, digit_in_name, misplaced_yes, no_letter_first, repeated_name,
+  reply_in_later_field, reply_like_first_field,
 }
 
 const example: [u8] = embed "../example.txt"
@@ -34,6 +34,31 @@ fn with_tool(scene: fn()) {
   scenarios.run(main, autostart: false, files: [("guests.txt", example.utf8_lossy())], scene)
 }
 
+// Runs one command on a machine of its own.
+fn run(arguments: Str, input: Str = "") -> CommandResult {
+  var outcome: CommandResult? = none
+  with_tool(() => { outcome = run_command(arguments, input) })
+  outcome else panic("the command didn't run")
+}
+
+fn report_for(list: Str) -> CommandResult { run("-", input: list) }
+fn sheet_for(list: Str) -> CommandResult { run("--caterer -", input: list) }
+
+fn refused(message: Str) -> CommandResult {
+  CommandResult { exit_code: 1, stderr: "guestlist: {message}\n" }
+}
+
+fn left_behind(person_line: Int, comment_line: Int, between: Str) -> CommandResult {
+  refused(
+    "line {person_line}: unclear indentation: "
+      + "the comment on line {comment_line} is between {between}, "
+      + "so comment this line out as well, or move the comment"
+  )
+}
+
+const misplaced_reply = "this yes or no is misplaced. A reply goes in the second field: "
+  + "NAME | REPLY | MEAL | NOTE. If it isn't a reply, fill that field in with yes, no or ?"
+
 test "prints the envelopes and the totals, from a file or standard input" with scenarios {
   with_tool(() => {
     expect run_command("guests.txt") == CommandResult { stdout: example_report }
@@ -42,20 +67,14 @@ test "prints the envelopes and the totals, from a file or standard input" with s
 }
 
 test "an empty list has totals of zero" with scenarios {
-  with_tool(() => {
-    expect run_command("-", input: "")
-      == CommandResult { stdout: "ENVELOPES\n\nMEALS\n\nundecided  0\nTotal      0\n" }
-  })
+  expect report_for("")
+    == CommandResult { stdout: "ENVELOPES\n\nMEALS\n\nundecided  0\nTotal      0\n" }
 }
 
 test "unclear indentation stops the run before anything is printed" with scenarios {
-  with_tool(() => {
-    expect run_command("-", input: "@ Elm St\n  Ann | yes\n\n@ Oak St\n   Bob | yes\n")
-      == CommandResult {
-        exit_code: 1,
-        stderr: "guestlist: line 5: unclear indentation: this guest has 3 spaces, but the one on line 2 has 2 spaces\n",
-      }
-  })
+  expect report_for("@ Elm St\n  Ann | yes\n\n@ Oak St\n   Bob | yes\n") == refused(
+    "line 5: unclear indentation: this guest has 3 spaces, but the one on line 2 has 2 spaces"
+  )
 }
 
 test "a mistake at any stage stops the run, with its line" with scenarios {
@@ -66,19 +85,14 @@ test "a mistake at any stage stops the run, with its line" with scenarios {
   )
 
   // The repeated name would get a warning if the run went on.
-  with_tool(() => {
-    expect run_command("-", input: "@ Elm St\n  Ann\n# Later\n  Ann\n{line}\n")
-      == CommandResult { exit_code: 1, stderr: "guestlist: line 5: {problem}\n" }
-  })
+  expect report_for("@ Elm St\n  Ann\n# Later\n  Ann\n{line}\n") == refused("line 5: {problem}")
 }
 
 test "a warning goes to standard error, and doesn't stop the run" with scenarios {
-  with_tool(() => {
-    expect run_command("-", input: "@ Elm St\n  Ann | yes\n  Ann | yes\n") == CommandResult {
-      stdout: "ENVELOPES\n\nAnn and Ann\nElm St\n\nMEALS\n\nundecided  2\nTotal      2\n",
-      stderr: "guestlist: line 3: {repeated_name("Ann", 2)}\n",
-    }
-  })
+  expect report_for("@ Elm St\n  Ann | yes\n  Ann | yes\n") == CommandResult {
+    stdout: "ENVELOPES\n\nAnn and Ann\nElm St\n\nMEALS\n\nundecided  2\nTotal      2\n",
+    stderr: "guestlist: line 3: {repeated_name("Ann", 2)}\n",
+  }
 }
 
 test "a missing file or argument exits with 2" with scenarios {
@@ -103,29 +117,14 @@ test "output that can't be written exits with 3" with scenarios {
 
 test "a number ahead of a name stops the run" with scenarios {
   name = each("2 guests", "1 Tom Walsh")
-  with_tool(() => {
-    expect run_command("-", input: "@ Elm St\n  Ann | yes\n    +{name} | yes | beef\n")
-      == CommandResult {
-        exit_code: 1,
-        stderr: "guestlist: line 3: a name can't begin with a number. Give each person a line, as in \"+ Tom\" or \"+ ?\"\n",
-      }
-  })
-}
-
-fn left_behind(person_line: Int, comment_line: Int, between: Str) -> CommandResult {
-  CommandResult {
-    exit_code: 1,
-    stderr: "guestlist: line {person_line}: unclear indentation: "
-      + "the comment on line {comment_line} is between {between}, "
-      + "so comment this line out as well, or move the comment\n",
-  }
+  expect report_for("@ Elm St\n  Ann | yes\n    +{name} | yes | beef\n") == refused(
+    "line 3: a name can't begin with a number. Give each person a line, as in \"+ Tom\" or \"+ ?\""
+  )
 }
 
 test "commenting out a guest, but not their plus-one, stops the run" with scenarios {
   list = "@ 12 Elm Street\n  Ann Lee | yes | fish\n  # Bob Lee | no\n    + ? | yes | beef\n"
-  with_tool(() => {
-    expect run_command("-", input: list) == left_behind(4, 3, "this plus-one and their guest")
-  })
+  expect report_for(list) == left_behind(4, 3, "this plus-one and their guest")
 }
 
 test "commenting out a household, but not all of its guests, stops the run" with scenarios {
@@ -137,9 +136,7 @@ test "commenting out a household, but not all of its guests, stops the run" with
     #  Cy Park | no
       Di Park | yes | beef
     """
-  with_tool(() => {
-    expect run_command("-", input: list) == left_behind(6, 4, "this guest and their household")
-  })
+  expect report_for(list) == left_behind(6, 4, "this guest and their household")
 }
 
 test "comments that leave nobody behind are ignored" with scenarios {
@@ -158,12 +155,10 @@ test "comments that leave nobody behind are ignored" with scenarios {
     @ 3 Ash Lane
       Ed Ruiz | yes
     """
-  with_tool(() => {
-    expect run_command("-", input: list) == CommandResult {
-      stdout: "ENVELOPES\n\nAnn Lee and Guest\nCy Lee\n12 Elm Street\n\nEd Ruiz\n3 Ash Lane\n\n"
-        + "MEALS\n\nbeef       1\nfish       2\nundecided  1\nTotal      4\n",
-    }
-  })
+  expect report_for(list) == CommandResult {
+    stdout: "ENVELOPES\n\nAnn Lee and Guest\nCy Lee\n12 Elm Street\n\nEd Ruiz\n3 Ash Lane\n\n"
+      + "MEALS\n\nbeef       1\nfish       2\nundecided  1\nTotal      4\n",
+  }
 }
 
 test "everyday stand-ins get no meal when their guest has declined" with scenarios {
@@ -180,42 +175,32 @@ test "everyday stand-ins get no meal when their guest has declined" with scenari
         + t.b.c. | yes | fish
         + Kate Date | yes | n/a
     """
-  with_tool(() => {
-    expect run_command("-", input: list) == CommandResult {
-      stdout: "ENVELOPES\n\nAnn Lee and 6 Guests\nBob Lee, Kate Date and Guest\n12 Elm Street\n\n"
-        + "MEALS\n\nfish       1\nn/a        1\nundecided  1\nTotal      3\n",
-    }
-  })
+  expect report_for(list) == CommandResult {
+    stdout: "ENVELOPES\n\nAnn Lee and 6 Guests\nBob Lee, Kate Date and Guest\n12 Elm Street\n\n"
+      + "MEALS\n\nfish       1\nn/a        1\nundecided  1\nTotal      3\n",
+  }
 }
 
 test "a guest can't be named by a stand-in" with scenarios {
-  with_tool(() => {
-    expect run_command("-", input: "@ 12 Elm Street\n  Ann Lee | yes\n  Partner | yes\n")
-      == CommandResult {
-        exit_code: 1,
-        stderr: "guestlist: line 3: a guest needs a name. For a plus-one, write + on a line beneath their guest\n",
-      }
-  })
+  expect report_for("@ 12 Elm Street\n  Ann Lee | yes\n  Partner | yes\n") == refused(
+    "line 3: a guest needs a name. For a plus-one, write + on a line beneath their guest"
+  )
 }
 
 test "a wrapped address gets a warning, and the report stays as it is" with scenarios {
-  with_tool(() => {
-    expect run_command("-", input: "@ 12 Elm Street\n  Salem, OR 97301\n  Ann Lee | yes | fish\n")
-      == CommandResult {
-        stdout: "ENVELOPES\n\nSalem, OR 97301 and Ann Lee\n12 Elm Street\n\n"
-          + "MEALS\n\nfish       1\nundecided  0\nTotal      1\n",
-        stderr: "guestlist: line 2: {digit_in_name}\n",
-      }
-  })
+  expect report_for("@ 12 Elm Street\n  Salem, OR 97301\n  Ann Lee | yes | fish\n")
+    == CommandResult {
+      stdout: "ENVELOPES\n\nSalem, OR 97301 and Ann Lee\n12 Elm Street\n\n"
+        + "MEALS\n\nfish       1\nundecided  0\nTotal      1\n",
+      stderr: "guestlist: line 2: {digit_in_name}\n",
+    }
 }
 
 test "a yes among the meal's words gets a warning, and isn't counted" with scenarios {
-  with_tool(() => {
-    expect run_command("-", input: "@ 12 Elm Street\n  Ann Lee | | yes, fish\n") == CommandResult {
-      stdout: "ENVELOPES\n\nAnn Lee\n12 Elm Street\n\nMEALS\n\nundecided  0\nTotal      0\n",
-      stderr: "guestlist: line 2: {misplaced_yes}\n",
-    }
-  })
+  expect report_for("@ 12 Elm Street\n  Ann Lee | | yes, fish\n") == CommandResult {
+    stdout: "ENVELOPES\n\nAnn Lee\n12 Elm Street\n\nMEALS\n\nundecided  0\nTotal      0\n",
+    stderr: "guestlist: line 2: {misplaced_yes}\n",
+  }
 }
 
 test "a meal that isn't on the menu stops the run" with scenarios {
@@ -227,22 +212,13 @@ test "a meal that isn't on the menu stops the run" with scenarios {
       Bob Lee | | fsh
       Cy Lee | yes | fish, no nuts
     """
-  with_tool(() => {
-    expect run_command("-", input: list) == CommandResult {
-      exit_code: 1,
-      stderr: "guestlist: line 5: \"fsh\" isn't on the menu (fish | beef). A note goes in the fourth field\n",
-    }
-  })
+  expect report_for(list)
+    == refused("line 5: \"fsh\" isn't on the menu (fish | beef). A note goes in the fourth field")
 }
 
 test "a dish that's given twice stops the run" with scenarios {
   list = "# menu\n= fish | beef | FISH\n@ 12 Elm Street\n  Ann Lee | yes | fish\n"
-  with_tool(() => {
-    expect run_command("-", input: list) == CommandResult {
-      exit_code: 1,
-      stderr: "guestlist: line 2: \"fish\" is on the menu twice\n",
-    }
-  })
+  expect report_for(list) == refused("line 2: \"fish\" is on the menu twice")
 }
 
 const list_with_menu = """
@@ -261,14 +237,12 @@ const list_with_menu = """
 const ed_warning = "guestlist: line 10: {counted_without_guest("Di Park")}\n"
 
 test "the totals have a row for every dish, in the menu's order" with scenarios {
-  with_tool(() => {
-    expect run_command("-", input: list_with_menu) == CommandResult {
-      stdout: "ENVELOPES\n\nAnn Lee and Guest\nBob Lee and Cy Lee\n12 Elm Street\n\n"
-        + "Di Park and Ed Ruiz\n9 Oak Road\n\n"
-        + "MEALS\n\nfish       2\nbeef       0\nveg curry  1\nundecided  1\nTotal      4\n",
-      stderr: ed_warning,
-    }
-  })
+  expect report_for(list_with_menu) == CommandResult {
+    stdout: "ENVELOPES\n\nAnn Lee and Guest\nBob Lee and Cy Lee\n12 Elm Street\n\n"
+      + "Di Park and Ed Ruiz\n9 Oak Road\n\n"
+      + "MEALS\n\nfish       2\nbeef       0\nveg curry  1\nundecided  1\nTotal      4\n",
+    stderr: ed_warning,
+  }
 }
 
 test "--caterer prints the sheet, before or after the list's name" with scenarios {
@@ -328,9 +302,7 @@ test "the sheet has each unnamed plus-one who's counted or awaited" with scenari
     At most: 7
 
     """
-  with_tool(() => {
-    expect run_command("- --caterer", input: list) == CommandResult { stdout: sheet }
-  })
+  expect sheet_for(list) == CommandResult { stdout: sheet }
 }
 
 test "a mistake is the same with or without --caterer" with scenarios {
@@ -353,33 +325,25 @@ test "a mistake is the same with or without --caterer" with scenarios {
     ),
   )
 
-  with_tool(() => {
-    for arguments in ["-", "--caterer -"] {
-      expect run_command(arguments, input: list)
-        == CommandResult { exit_code: 1, stderr: "guestlist: {message}\n" }
-    }
-  })
+  for arguments in ["-", "--caterer -"] {
+    expect run(arguments, input: list) == refused("{message}")
+  }
 }
 
 test "a yes in the note stops the run, or beside a ? gets a warning" with scenarios {
-  with_tool(() => {
-    expect run_command("--caterer -", input: "@ 12 Elm Street\n  Ann Lee | | fish | Yes\n")
-      == CommandResult { exit_code: 1, stderr: "guestlist: line 2: {misplaced_reply}\n" }
-    expect run_command("--caterer -", input: "@ 12 Elm Street\n  Ann Lee | ? | fish | Yes\n")
-      == CommandResult {
-        stdout: "undecided: 0\nTotal: 0\n\nAwaited: 1\n  Ann Lee | Yes\nAt most: 1\n",
-        stderr: "guestlist: line 2: {misplaced_yes}\n",
-      }
-  })
+  expect sheet_for("@ 12 Elm Street\n  Ann Lee | | fish | Yes\n")
+    == refused("line 2: {misplaced_reply}")
+  expect sheet_for("@ 12 Elm Street\n  Ann Lee | ? | fish | Yes\n") == CommandResult {
+    stdout: "undecided: 0\nTotal: 0\n\nAwaited: 1\n  Ann Lee | Yes\nAt most: 1\n",
+    stderr: "guestlist: line 2: {misplaced_yes}\n",
+  }
 }
 
 test "the help describes notes, the menu, the sheet and a household's reply" with scenarios {
-  with_tool(() => {
-    help = run_command("--help").stdout
-    for words in ["| NOTE", "= DISH", "awaited", "--caterer", "At most", "@ yes or no | ADDRESS"] {
-      expect help.contains(words)
-    }
-  })
+  help = run("--help").stdout
+  for words in ["| NOTE", "= DISH", "awaited", "--caterer", "At most", "@ yes or no | ADDRESS"] {
+    expect help.contains(words)
+  }
 }
 
 test "a household's yes counts everyone there who has no reply of their own" with scenarios {
@@ -391,12 +355,10 @@ test "a household's yes counts everyone there who has no reply of their own" wit
     @ 4 Oak Road
       Di Park | | beef
     """
-  with_tool(() => {
-    expect run_command("-", input: list) == CommandResult {
-      stdout: "ENVELOPES\n\nAnn Lee, Bob Lee and Cy Lee\n12 Elm Street\nSalem, OR 97301\n\n"
-        + "Di Park\n4 Oak Road\n\nMEALS\n\nfish       1\nundecided  1\nTotal      2\n",
-    }
-  })
+  expect report_for(list) == CommandResult {
+    stdout: "ENVELOPES\n\nAnn Lee, Bob Lee and Cy Lee\n12 Elm Street\nSalem, OR 97301\n\n"
+      + "Di Park\n4 Oak Road\n\nMEALS\n\nfish       1\nundecided  1\nTotal      2\n",
+  }
 }
 
 test "under a household's yes, someone with a ? is still awaited" with scenarios {
@@ -409,12 +371,10 @@ test "under a household's yes, someone with a ? is still awaited" with scenarios
     @ 4 Oak Road
       Di Park
     """
-  with_tool(() => {
-    expect run_command("--caterer -", input: list) == CommandResult {
-      stdout: "fish: 1\n  Ann Lee | No nuts\nbeef: 0\nundecided: 1\n  Cy Lee\nTotal: 2\n\n"
-        + "Awaited: 2\n  Bob Lee\n  Di Park\nAt most: 4\n",
-    }
-  })
+  expect sheet_for(list) == CommandResult {
+    stdout: "fish: 1\n  Ann Lee | No nuts\nbeef: 0\nundecided: 1\n  Cy Lee\nTotal: 2\n\n"
+      + "Awaited: 2\n  Bob Lee\n  Di Park\nAt most: 4\n",
+  }
 }
 
 test "under a household's no, only a person's own reply puts them on the sheet" with scenarios {
@@ -426,12 +386,10 @@ test "under a household's no, only a person's own reply puts them on the sheet" 
       Bob Lee | yes | beef
       Cy Lee | ?
     """
-  with_tool(() => {
-    expect run_command("- --caterer", input: list) == CommandResult {
-      stdout: "fish: 0\nbeef: 1\n  Bob Lee\nundecided: 0\nTotal: 1\n\n"
-        + "Awaited: 1\n  Cy Lee\nAt most: 2\n",
-    }
-  })
+  expect sheet_for(list) == CommandResult {
+    stdout: "fish: 0\nbeef: 1\n  Bob Lee\nundecided: 0\nTotal: 1\n\n"
+      + "Awaited: 1\n  Cy Lee\nAt most: 2\n",
+  }
 }
 
 test "plus-ones take a household's yes, which isn't an address" with scenarios {
@@ -443,12 +401,10 @@ test "plus-ones take a household's yes, which isn't an address" with scenarios {
         + ? | | fish
         + ? | no | beef
     """
-  with_tool(() => {
-    expect run_command("-", input: list) == CommandResult {
-      stdout: "ENVELOPES\n\nDi Park and Ed Ruiz\nFlo Park and 2 Guests\n[address needed]\n\n"
-        + "MEALS\n\nbeef       1\nfish       2\nundecided  1\nTotal      4\n",
-    }
-  })
+  expect report_for(list) == CommandResult {
+    stdout: "ENVELOPES\n\nDi Park and Ed Ruiz\nFlo Park and 2 Guests\n[address needed]\n\n"
+      + "MEALS\n\nbeef       1\nfish       2\nundecided  1\nTotal      4\n",
+  }
 }
 
 test "a household's reply decides whose meal is held to the menu" with scenarios {
@@ -459,58 +415,40 @@ test "a household's reply decides whose meal is held to the menu" with scenarios
     @ yes | 12 Elm Street
       Ann Lee | | fsh
     """
-  with_tool(() => {
-    expect run_command("-", input: list) == CommandResult {
-      exit_code: 1,
-      stderr: "guestlist: line 5: \"fsh\" isn't on the menu (fish | beef). A note goes in the fourth field\n",
-    }
-  })
+  expect report_for(list)
+    == refused("line 5: \"fsh\" isn't on the menu (fish | beef). A note goes in the fourth field")
 }
 
 test "under a household's no, a misplaced yes still stops the run or gets its warning"
     with scenarios {
-  with_tool(() => {
-    expect run_command("--caterer -", input: "@ no | 12 Elm Street\n  Ann Lee | | yes\n")
-      == CommandResult { exit_code: 1, stderr: "guestlist: line 2: {misplaced_reply}\n" }
-    expect run_command("--caterer -", input: "@ no | 12 Elm Street\n  Ann Lee | | yes, fish\n")
-      == CommandResult {
-        stdout: "undecided: 0\nTotal: 0\n\nAwaited: 0\nAt most: 0\n",
-        stderr: "guestlist: line 2: {misplaced_yes}\n",
-      }
-  })
+  expect sheet_for("@ no | 12 Elm Street\n  Ann Lee | | yes\n")
+    == refused("line 2: {misplaced_reply}")
+  expect sheet_for("@ no | 12 Elm Street\n  Ann Lee | | yes, fish\n") == CommandResult {
+    stdout: "undecided: 0\nTotal: 0\n\nAwaited: 0\nAt most: 0\n",
+    stderr: "guestlist: line 2: {misplaced_yes}\n",
+  }
 }
 
 test "a yes later in a household's line stays in the address, with a warning" with scenarios {
   list = "@ No. 10 Mill Lane\n  Ann Lee | yes | fish\n@ 4 Oak Road | yes\n  Di Park | | beef\n"
-  with_tool(() => {
-    expect run_command("-", input: list) == CommandResult {
-      stdout: "ENVELOPES\n\nAnn Lee\nNo. 10 Mill Lane\n\nDi Park\n4 Oak Road\nyes\n\n"
-        + "MEALS\n\nfish       1\nundecided  0\nTotal      1\n",
-      stderr: "guestlist: line 3: {reply_in_later_field}\n",
-    }
-  })
+  expect report_for(list) == CommandResult {
+    stdout: "ENVELOPES\n\nAnn Lee\nNo. 10 Mill Lane\n\nDi Park\n4 Oak Road\nyes\n\n"
+      + "MEALS\n\nfish       1\nundecided  0\nTotal      1\n",
+    stderr: "guestlist: line 3: {reply_in_later_field}\n",
+  }
 }
-
-const misplaced_reply = "this yes or no is misplaced. A reply goes in the second field: "
-  + "NAME | REPLY | MEAL | NOTE. If it isn't a reply, fill that field in with yes, no or ?"
 
 test "a yes or no outside a blank reply's field stops the run, in any household" with scenarios {
   line = each("  Cy Lee, no", "    + no", "  Di Lee | | | no", "  Di Lee | | no", "  Bob Lee yes")
-  with_tool(() => {
-    for reply in ["yes | ", "no | ", ""] {
-      list = "= fish\n@ {reply}1 Elm Street\n  Ann Lee | | fish | No nuts\n{line}\n"
-      expect run_command("-", input: list)
-        == CommandResult { exit_code: 1, stderr: "guestlist: line 4: {misplaced_reply}\n" }
-    }
-  })
+  for reply in ["yes | ", "no | ", ""] {
+    list = "= fish\n@ {reply}1 Elm Street\n  Ann Lee | | fish | No nuts\n{line}\n"
+    expect report_for(list) == refused("line 4: {misplaced_reply}")
+  }
 }
 
 test "a note of no is fine beside a reply, but not without one" with scenarios {
   list = "@ yes | 1 Elm Street\n  Ann Lee | yes | fish | no\n    + ? | | | No.\n"
-  with_tool(() => {
-    expect run_command("--caterer -", input: list)
-      == CommandResult { exit_code: 1, stderr: "guestlist: line 3: {misplaced_reply}\n" }
-  })
+  expect sheet_for(list) == refused("line 3: {misplaced_reply}")
 }
 
 test "lines that only resemble a slip are read as they're written" with scenarios {
@@ -524,41 +462,29 @@ test "lines that only resemble a slip are read as they're written" with scenario
       Di Lee | no
         + ?
     """
-  with_tool(() => {
-    expect run_command("--caterer -", input: list) == CommandResult {
-      stdout: "fish: 1\n  Ann Lee | No nuts\nundecided: 1\n  Bruno | bruno@example.com\nTotal: 2\n\n"
-        + "Awaited: 2\n  Kim No\n  Guest of Kim No\nAt most: 4\n",
-    }
-  })
+  expect sheet_for(list) == CommandResult {
+    stdout: "fish: 1\n  Ann Lee | No nuts\nundecided: 1\n  Bruno | bruno@example.com\nTotal: 2\n\n"
+      + "Awaited: 2\n  Kim No\n  Guest of Kim No\nAt most: 4\n",
+  }
 }
 
 test "a household that's commented out with words in front stops the run" with scenarios {
   list = "@ yes | 1 Elm Street\n  Ann Lee\n# moved: @ 9 Oak Road\n  Bob Park\n"
-  with_tool(() => {
-    expect run_command("-", input: list) == left_behind(4, 3, "this guest and their household")
-  })
+  expect report_for(list) == left_behind(4, 3, "this guest and their household")
 }
 
 test "a household that's joined on to a person's line stops the run" with scenarios {
   list = "@ yes | 1 Elm Street\n  Ann Lee | | fish@ no | 9 Oak Road\n  Bob Park\n"
-  with_tool(() => {
-    expect run_command("-", input: list) == CommandResult {
-      exit_code: 1,
-      stderr: "guestlist: line 2: this @ may begin a household, which needs a line of its own. "
-        + "If it doesn't, write \"at\"\n",
-    }
-  })
+  expect report_for(list) == refused(
+    "line 2: this @ may begin a household, which needs a line of its own. "
+      + "If it doesn't, write \"at\""
+  )
 }
 
 test "a remark at the end of a household's line stops the run" with scenarios {
   list =
     "@ 9 Oak Road | Apt # 4\n  Di Park\n@ 1 Elm Street # only invite if we have room\n  Ann Lee\n"
-  with_tool(() => {
-    expect run_command("-", input: list) == CommandResult {
-      exit_code: 1,
-      stderr: "guestlist: line 3: a comment (#) needs a line of its own\n",
-    }
-  })
+  expect report_for(list) == refused("line 3: a comment (#) needs a line of its own")
 }
 
 test "a first field that only looks like a reply stays address, with a warning" with scenarios {
@@ -570,91 +496,68 @@ test "a first field that only looks like a reply stays address, with a warning" 
   )
 
   list = "@ No. 10 Mill Lane\n  Di Park | yes | fish\n@ {fields}\n  Ann Lee\n"
-  with_tool(() => {
-    expect run_command("-", input: list) == CommandResult {
-      stdout: "ENVELOPES\n\nDi Park\nNo. 10 Mill Lane\n\nAnn Lee\n{address}\n\n"
-        + "MEALS\n\nfish       1\nundecided  0\nTotal      1\n",
-      stderr: "guestlist: line 3: {reply_like_first_field}\n",
-    }
-  })
+  expect report_for(list) == CommandResult {
+    stdout: "ENVELOPES\n\nDi Park\nNo. 10 Mill Lane\n\nAnn Lee\n{address}\n\n"
+      + "MEALS\n\nfish       1\nundecided  0\nTotal      1\n",
+    stderr: "guestlist: line 3: {reply_like_first_field}\n",
+  }
 }
 
 test "a reminder that isn't a comment is still a person, with a warning" with scenarios {
   reminder = each("// Bob Lee", "(ask Mum about the kids)")
-  with_tool(() => {
-    expect run_command("-", input: "@ yes | 1 Elm Street\n  Ann Lee\n  {reminder}\n")
-      == CommandResult {
-        stdout: "ENVELOPES\n\nAnn Lee and {reminder}\n1 Elm Street\n\nMEALS\n\nundecided  2\nTotal      2\n",
-        stderr: "guestlist: line 3: warning: this doesn't begin with a letter, but is taken to be a person. A comment begins with #\n",
-      }
-  })
+  expect report_for("@ yes | 1 Elm Street\n  Ann Lee\n  {reminder}\n") == CommandResult {
+    stdout: "ENVELOPES\n\nAnn Lee and {reminder}\n1 Elm Street\n\nMEALS\n\nundecided  2\nTotal      2\n",
+    stderr: "guestlist: line 3: {no_letter_first}\n",
+  }
 }
 
 test "a list from Windows, indented with tabs, reads like any other" with scenarios {
   list = "\u{feff}@ 1 Elm Street\r\n\tAnn Lee | yes | Weißwurst\r\n\t\t+1 | yes | WEISSWURST\r\n"
-  with_tool(() => {
-    expect run_command("-", input: list) == CommandResult {
-      stdout: "ENVELOPES\n\nAnn Lee and Guest\n1 Elm Street\n\n"
-        + "MEALS\n\nweisswurst  2\nundecided   0\nTotal       2\n",
-    }
-  })
+  expect report_for(list) == CommandResult {
+    stdout: "ENVELOPES\n\nAnn Lee and Guest\n1 Elm Street\n\n"
+      + "MEALS\n\nweisswurst  2\nundecided   0\nTotal       2\n",
+  }
 }
 
 test "unclear indentation is reported ahead of an earlier line's unknown reply" with scenarios {
   list = "@ 1 Elm Street\n  Ann Lee | maybe\n@ 9 Oak Road\n   Di Park | yes\n"
-  with_tool(() => {
-    expect run_command("-", input: list) == CommandResult {
-      exit_code: 1,
-      stderr: "guestlist: line 4: unclear indentation: this guest has 3 spaces, but the one on line 2 has 2 spaces\n",
-    }
-  })
+  expect report_for(list) == refused(
+    "line 4: unclear indentation: this guest has 3 spaces, but the one on line 2 has 2 spaces"
+  )
 }
 
 test "an address that's split over two household lines stops the run" with scenarios {
   list = "@ 1 Elm Street\n  Ann Lee | yes\n@ 9 Oak Road\n@ Salem\n  Di Park\n"
-  with_tool(() => {
-    expect run_command("-", input: list) == CommandResult {
-      exit_code: 1,
-      stderr: "guestlist: line 3: this household has no guests. Its whole address goes on one line, split by |\n",
-    }
-  })
+  expect report_for(list) == refused(
+    "line 3: this household has no guests. Its whole address goes on one line, split by |"
+  )
 }
 
 test "a menu with nobody beneath it gives a sheet of zeros" with scenarios {
-  with_tool(() => {
-    expect run_command("--caterer -", input: "# nobody yet\n= fish | beef\n") == CommandResult {
-      stdout: "fish: 0\nbeef: 0\nundecided: 0\nTotal: 0\n\nAwaited: 0\nAt most: 0\n",
-    }
-  })
+  expect sheet_for("# nobody yet\n= fish | beef\n") == CommandResult {
+    stdout: "fish: 0\nbeef: 0\nundecided: 0\nTotal: 0\n\nAwaited: 0\nAt most: 0\n",
+  }
 }
 
 test "a name that's typed in two ways is two people, with a warning" with scenarios {
   list = "@ 1 Elm Street\n  Pat O’Neil | yes | fish\n@ 9 Oak Road\n  pat o'neil | yes | beef\n"
-  with_tool(() => {
-    expect run_command("--caterer -", input: list) == CommandResult {
-      stdout: "beef: 1\n  pat o'neil\nfish: 1\n  Pat O’Neil\nundecided: 0\nTotal: 2\n\n"
-        + "Awaited: 0\nAt most: 2\n",
-      stderr: "guestlist: line 4: {repeated_name("pat o'neil", 2)}\n",
-    }
-  })
+  expect sheet_for(list) == CommandResult {
+    stdout: "beef: 1\n  pat o'neil\nfish: 1\n  Pat O’Neil\nundecided: 0\nTotal: 2\n\n"
+      + "Awaited: 0\nAt most: 2\n",
+    stderr: "guestlist: line 4: {repeated_name("pat o'neil", 2)}\n",
+  }
 }
 
 test "a yes after a blank first field stays in the address, with a warning" with scenarios {
-  with_tool(() => {
-    expect run_command("-", input: "@ | yes | 1 Elm Street\n  Ann Lee | | fish\n")
-      == CommandResult {
-        stdout: "ENVELOPES\n\nAnn Lee\nyes\n1 Elm Street\n\nMEALS\n\nundecided  0\nTotal      0\n",
-        stderr: "guestlist: line 1: {reply_in_later_field}\n",
-      }
-  })
+  expect report_for("@ | yes | 1 Elm Street\n  Ann Lee | | fish\n") == CommandResult {
+    stdout: "ENVELOPES\n\nAnn Lee\nyes\n1 Elm Street\n\nMEALS\n\nundecided  0\nTotal      0\n",
+    stderr: "guestlist: line 1: {reply_in_later_field}\n",
+  }
 }
 
 test "a yes that's joined to a digit gets a warning, and doesn't stop the run" with scenarios {
-  with_tool(() => {
-    expect run_command("--caterer -", input: "@ 1 Elm Street\n  Ann Lee | | fish | yes2\n")
-      == CommandResult {
-        stdout: "undecided: 0\nTotal: 0\n\nAwaited: 1\n  Ann Lee | yes2\nAt most: 1\n",
-        stderr: "guestlist: line 2: {misplaced_yes}\n",
-      }
-  })
+  expect sheet_for("@ 1 Elm Street\n  Ann Lee | | fish | yes2\n") == CommandResult {
+    stdout: "undecided: 0\nTotal: 0\n\nAwaited: 1\n  Ann Lee | yes2\nAt most: 1\n",
+    stderr: "guestlist: line 2: {misplaced_yes}\n",
+  }
 }
