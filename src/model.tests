@@ -112,8 +112,19 @@ data Choice {
 
 data Home { card: Card?, address: Address, above: Filler }
 
-// Each step adds a person. A household begins with its first guest, so any order is a valid list.
-type Step = household(Home, Choice) | guest(Choice) | named(Choice) | unnamed(Placeholder, Choice)
+// A household begins with its first guest.
+type Role = first_guest(Home) | guest | named | unnamed(Placeholder)
+
+// Each step adds a person, and after the first they make a valid list in any order.
+data Step { role: Role, choice: Choice }
+
+fn Step.new(role: Role, choice: Choice) -> Step { Step { role, choice } }
+
+fn is_filler(line: Str) -> Bool { Filler.all.any(filler => filler.written == line) }
+
+fn is_person(line: Str) -> Bool {
+  not is_filler(line) and not line.starts_with("@") and not line.starts_with("=")
+}
 
 fn said_yes(choice: Choice) -> Bool { choice.answer is :yes | :shouted_yes }
 
@@ -123,14 +134,9 @@ fn has_misplaced_reply(choice: Choice) -> Bool {
 
 // Anyone whose misplaced reply would stop the run gets a ? in the reply's field.
 fn steps_of(home: Home, first: Choice, rest: [Step]) -> List<Step> {
-  var steps = [Step.household(home, first)] + rest
+  var steps = [Step(:first_guest(home), first)] + rest
   for edit step in steps {
-    match edit step {
-      :household(_, choice)
-        | :guest(choice)
-        | :named(choice)
-        | :unnamed(_, choice) => if has_misplaced_reply(choice) { choice.answer = :asked }
-    }
+    if has_misplaced_reply(step.choice) { step.choice.answer = :asked }
   }
 
   steps
@@ -140,7 +146,7 @@ fn steps_of(home: Home, first: Choice, rest: [Step]) -> List<Step> {
 fn write_list(steps: [Step], style: Style) -> List<Text> {
   var lines = List<Text>()
   for at, step in steps {
-    if step is :household(home, _) {
+    if step.role is :first_guest(home) {
       if home.above.written is some(filler) { lines.push(filler) }
       reply = home.card.map(card => "{card.written} |") else ""
       lines.push(match home.address {
@@ -150,10 +156,11 @@ fn write_list(steps: [Step], style: Style) -> List<Text> {
       })
     }
 
-    (start, choice) = match step {
-      :household(_, choice) | :guest(choice) => ("{style.guest}<P{at}>", choice)
-      :named(choice) => ("{style.plus_one}+ <P{at}>", choice)
-      :unnamed(placeholder, choice) => ("{style.plus_one}+{placeholder.written}", choice)
+    choice = step.choice
+    start = match step.role {
+      :first_guest(_) | :guest => "{style.guest}<P{at}>"
+      :named => "{style.plus_one}+ <P{at}>"
+      :unnamed(placeholder) => "{style.plus_one}+{placeholder.written}"
     }
 
     var fields: List<Text> = [
@@ -175,7 +182,7 @@ fn Editor.save(self, lines: [Text]) -> Text { "{@start}{lines.join(@between)}{@e
 // The positions of the first person whom a comment leaves unclear, and of the nearest such comment.
 fn first_left_behind(lines: [Text]) -> (Int, Int)? {
   for at, line in lines {
-    if Filler.all.any(filler => filler.written == line) or line.starts_with("@") { continue }
+    if not is_person(line) { continue }
     is_plus_one = line.trim_start().starts_with("+")
     for above in reverse 0..at {
       if Filler.all.first_where(filler => filler.written == lines[above]) is some(filler) {
@@ -199,15 +206,8 @@ fn first_left_behind(lines: [Text]) -> (Int, Int)? {
 fn typed_out(steps: [Step]) -> List<Step> {
   var typed = copy steps, card: Card? = none
   for edit step in typed {
-    if step is :household(home, _) { card = home.card }
-    match edit step {
-      :household(_, choice)
-        | :guest(choice)
-        | :named(choice)
-        | :unnamed(_, choice) => if choice.answer == :blank and card is some(sent) {
-          choice.answer = sent.answer
-        }
-    }
+    if step.role is :first_guest(home) { card = home.card }
+    if step.choice.answer == :blank and card is some(sent) { step.choice.answer = sent.answer }
   }
 
   typed
@@ -216,16 +216,9 @@ fn typed_out(steps: [Step]) -> List<Step> {
 fn dishes_served(steps: [Step]) -> List<Text> {
   var dishes = List<Text>(), has_guest_accepted = false
   for step in typed_out(steps) {
-    match step {
-      :household(_, choice) | :guest(choice) => {
-        has_guest_accepted = said_yes(choice)
-        if said_yes(choice) { dishes.push(choice.dish.shown) }
-      }
-      :named(choice) => if said_yes(choice) { dishes.push(choice.dish.shown) }
-      :unnamed(_, choice) => if said_yes(choice) and has_guest_accepted {
-        dishes.push(choice.dish.shown)
-      }
-    }
+    if step.role is :first_guest(_) | :guest { has_guest_accepted = said_yes(step.choice) }
+    if step.role is :unnamed(_) and not has_guest_accepted { continue }
+    if said_yes(step.choice) { dishes.push(step.choice.dish.shown) }
   }
 
   dishes
@@ -235,12 +228,12 @@ fn dishes_served(steps: [Step]) -> List<Text> {
 fn model_names(steps: [Step], start: Int) -> List<Text> {
   var lines = List<List<Text>>(), is_line_shared = false
   for at, step in steps {
-    if step is :named(_) | :unnamed(_, _) { continue }
+    if step.role is :named | :unnamed(_) { continue }
     var names: List<Text> = ["<P{start + at}>"], unnamed = 0
     for later in at + 1..steps.size {
-      match steps[later] {
-        :named(_) => names.push("<P{start + later}>")
-        :unnamed(_, _) => unnamed += 1
+      match steps[later].role {
+        :named => names.push("<P{start + later}>")
+        :unnamed(_) => unnamed += 1
         else => break
       }
     }
@@ -273,8 +266,9 @@ fn model_names(steps: [Step], start: Int) -> List<Text> {
 fn model_envelopes(steps: [Step]) -> Text {
   var envelopes = ""
   for at, step in steps {
-    :household(home, _) = step else continue
-    others = steps[at + 1..].find_where(later => later is :household(_, _)) else steps.size - at - 1
+    :first_guest(home) = step.role else continue
+    others =
+      steps[at + 1..].find_where(later => later.role is :first_guest(_)) else steps.size - at - 1
     for line in model_names(steps[at..at + 1 + others], at) { envelopes.add("{line}\n") }
     envelopes.add(match home.address {
       :one_line => "<A{at}>\n\n"
@@ -340,16 +334,17 @@ data Diner { at: Int, name: Text, choice: Choice, is_counted: Bool }
 fn diners(steps: [Step]) -> List<Diner> {
   var found = List<Diner>(), guest_at = 0, guest_answer = Answer.blank
   for at, step in typed_out(steps) {
-    if step is :household(_, choice) | :guest(choice) {
+    choice = step.choice
+    if step.role is :first_guest(_) | :guest {
       guest_at = at
       guest_answer = choice.answer
     }
 
-    match step {
-      :household(_, choice) | :guest(choice) | :named(choice) => if choice.answer != :no {
+    match step.role {
+      :first_guest(_) | :guest | :named => if choice.answer != :no {
         found.push(Diner { at, name: "<P{at}>", choice, is_counted: said_yes(choice) })
       }
-      :unnamed(_, choice) => if choice.answer != :no and guest_answer != :no {
+      :unnamed(_) => if choice.answer != :no and guest_answer != :no {
         is_counted = said_yes(choice) and guest_answer is :yes | :shouted_yes
         found.push(Diner { at, name: "Guest of <P{guest_at}>", choice, is_counted })
       }
@@ -366,12 +361,11 @@ fn write_clear_list(steps: [Step], style: Style) -> List<Text> {
   lines
 }
 
-// The numbers of the people's lines, below a menu.
+// The number of each person's line, so there's one for each step.
 fn people_lines(lines: [Text]) -> List<Int> {
   var numbers = List<Int>()
   for at, line in lines {
-    if Filler.all.any(filler => filler.written == line) or line.starts_with("@") { continue }
-    numbers.push(at + 2)
+    if is_person(line) { numbers.push(at + 1) }
   }
 
   numbers
@@ -421,9 +415,10 @@ test "with a menu, the report and the sheet, or else the refusal, match the mode
   editor: Editor,
 ) {
   steps = steps_of(home, first, rest)
-  lines = write_clear_list(steps, style)
+  without_menu = write_clear_list(steps, style)
   for menu in Menu.all {
-    list = editor.save(["{menu.written}"] + lines)
+    lines = ["{menu.written}"] + without_menu
+    list = editor.save(lines)
     allowed = menu.dishes() + ["undecided"]
     if diners(steps).first_where(diner => not allowed.has(diner.choice.dish.shown)) is some(diner) {
       expect list_verdict(list).starts_with(
@@ -445,30 +440,24 @@ test "the first misplaced reply stops the run, whatever its household said" (
   style: Style,
   editor: Editor,
 ) {
-  steps = [Step.household(home, first)] + rest
-  lines = write_clear_list(steps, style)
-  at = steps.find_where(step => match step {
-    :household(_, choice) | :guest(choice) | :named(choice) | :unnamed(_, choice) =>
-      has_misplaced_reply(choice)
-  }) else return
+  steps = [Step(:first_guest(home), first)] + rest
+  at = steps.find_where(step => has_misplaced_reply(step.choice)) else return
+  without_menu = write_clear_list(steps, style)
 
-  expect list_verdict(editor.save(["= fish"] + lines))
-    .starts_with("line {people_lines(lines)[at]}: this yes or no is misplaced")
+  // Under this menu an earlier line's beef is a mistake too, but the reply is reported ahead of it.
+  for lines in [without_menu, ["= fish"] + without_menu] {
+    expect list_verdict(editor.save(lines))
+      .starts_with("line {people_lines(lines)[at]}: this yes or no is misplaced")
+  }
 }
 
 // Gives each missing reply the next of `answers`, or yes once they've run out.
 fn with_replies(steps: [Step], answers: [Answer]) -> List<Step> {
   var later = typed_out(steps), rest = copy answers
   for edit step in later {
-    match edit step {
-      :household(_, choice)
-        | :guest(choice)
-        | :named(choice)
-        | :unnamed(_, choice) => if choice.answer is :blank | :asked {
-          choice.answer = rest.pop() else Answer.yes
-          if has_misplaced_reply(choice) { choice.answer = :asked }
-        }
-    }
+    if step.choice.answer is not :blank | :asked { continue }
+    step.choice.answer = rest.pop() else Answer.yes
+    if has_misplaced_reply(step.choice) { step.choice.answer = :asked }
   }
 
   later
@@ -503,7 +492,7 @@ test "the final total is between Total and At most, and is At most if all say ye
 fn with_cards(steps: [Step], card: Card) -> List<Step> {
   var later = copy steps
   for edit step in later {
-    if edit step is :household(home, _) and home.card is none { home.card = card }
+    if edit step.role is :first_guest(home) and home.card is none { home.card = card }
   }
 
   later
@@ -530,11 +519,11 @@ test "a line that slips to another level is always caught" (
   position: u16,
 ) {
   // The first three entries set the indentation, so the slip is reported at its own line.
-  steps = steps_of(home, first, [Step.unnamed(:asked, first), Step.guest(first)] + rest)
+  steps = steps_of(home, first, [Step(:unnamed(:asked), first), Step(:guest, first)] + rest)
   var lines = write_clear_list(steps, style)
   var entries = List<Int>()
   for at, line in lines {
-    if not Filler.all.any(filler => filler.written == line) { entries.push(at) }
+    if not is_filler(line) { entries.push(at) }
   }
 
   at = entries[3 + Int(position) % (entries.size - 3)]
