@@ -1,24 +1,44 @@
 # guestlist
 
-Reads a wedding's guest list, and prints each household's envelope and the meal totals for the
-caterer. An unnamed plus-one is counted only if they're coming and their own guest has accepted.
+This command is for a couple who keep their wedding's guest list in a text file. It reads the list,
+and prints the names and address for each household's envelope, and the meal totals for the caterer.
+A plus-one with no name is counted only if they're coming and their own guest has accepted.
 
-    stet build
-    tmp/main example.txt
-    tmp/main - < example.txt
-    tmp/main --caterer example.txt
+## Writing the list
+The project comes with a sample list:
 
-Households are at the margin, with guests beneath them and plus-ones beneath their guest.
-[FORMAT.md](FORMAT.md) specifies the list, and how names are joined on envelopes. This list:
-
+    $ cat example.txt
+    # Our guest list
     @ 12 Elm Street | Salem, OR 97301
       Ann Lee | yes | fish
-      Bob Lee | yes
+      Bob Lee | yes | beef
       Cara Lee | no
         + ? | yes | beef
 
-gives this, with no beef, because Cara has declined:
+    @ 4 Harbour Road | Cork T12 X2Y3 | Ireland
+      Dara Byrne | yes | Fish
+        + ? | yes
+      Niamh Byrne
+        + Tom Walsh
 
+A household's line begins with `@` at the margin, and gives the address. Its guests are indented
+beneath it, each with a name, a reply and a meal, split by `|`. Leave out a reply or a meal that you
+don't have yet. A plus-one goes beneath their guest and begins with `+`, with `?` for a name that
+you don't know. A line that begins with `#` is a comment.
+
+You can also:
+- add a note for the caterer, as in `Ann Lee | yes | fish | No nuts`.
+- reply for a whole household, as in `@ yes | 12 Elm Street`. That covers everyone there who has no
+  `yes`, `no` or `?` as their own reply.
+- put a menu at the top, as in `= fish | beef`, so that a mistyped meal is caught.
+
+[FORMAT.md](FORMAT.md) is the list's full specification.
+
+## Running it
+Build the program with `stet build`, which writes tmp/main. Then give it the list's name, or `-` to
+read standard input:
+
+    $ tmp/main example.txt
     ENVELOPES
 
     Ann Lee and Bob Lee
@@ -26,58 +46,49 @@ gives this, with no beef, because Cara has declined:
     12 Elm Street
     Salem, OR 97301
 
+    Dara Byrne and Guest
+    Niamh Byrne and Tom Walsh
+    4 Harbour Road
+    Cork T12 X2Y3
+    Ireland
+
     MEALS
 
-    fish       1
+    beef       1
+    fish       2
     undecided  1
-    Total      2
+    Total      4
 
-A household's line may begin with its reply, `yes` or `no`. Everyone there whose reply is blank or
-left out takes it, and a `yes`, `no` or `?` on a person's own line stands. Here Ann and Bob are
-counted. Cy is awaited, and so is his unnamed plus-one, who still needs Cy's yes:
+Cara's plus-one gets no beef, because Cara has declined. Dara's is counted, and is undecided until
+they choose a meal. Niamh and Tom haven't replied, so they aren't counted yet.
 
-    @ yes | 12 Elm Street
-      Ann Lee | | fish
+Add `--caterer` to see who eats what, and who has still to reply. The last line is what the total
+will be if they all say yes:
+
+    $ tmp/main --caterer example.txt
+    beef: 1
       Bob Lee
-      Cy Lee | ?
-        + ?
-
-A person may have a note in a fourth field, and the list may begin with a menu. Then every dish has
-a row in the totals, and any other meal stops the run, if its person is counted or awaited.
-`--caterer` prints a sheet in place of the envelopes and totals. This list:
-
-    = fish | beef
-    @ 12 Elm Street
-      Ann Lee | yes | fish | No nuts
-        + ? | yes | fish
-      Bob Lee | yes
-      Cy Lee | | beef | Coeliac
-
-gives this sheet, whose last line is the total if every missing reply is yes:
-
     fish: 2
-      Ann Lee | No nuts
-      Guest of Ann Lee
-    beef: 0
+      Ann Lee
+      Dara Byrne
     undecided: 1
-      Bob Lee
-    Total: 3
+      Guest of Dara Byrne
+    Total: 4
 
-    Awaited: 1
-      Cy Lee | Coeliac
-    At most: 4
+    Awaited: 2
+      Niamh Byrne
+      Tom Walsh
+    At most: 6
 
-If you comment out a guest or a household, comment out the people beneath them too. Anyone who's
-left behind counts as unclear indentation, and so does a plus-one with an ordinary comment between
-them and their guest. So does a guest below a comment that may be their household, such as
-`# moved: @ 9 Oak Road`.
+## When something is wrong
+If the indentation is unclear, or the list has another mistake, the program tells you the line's
+number and prints no envelopes or totals. For example, it stops at `Cy Lee, no`, which should be
+`Cy Lee | no`. It also stops if you comment out a guest or a household, but not the people beneath
+them. A line that only looks doubtful, such as a name that's listed twice, gets a warning on
+standard error, and the run goes on.
 
-The run also stops at a `yes` or `no` that's outside a blank reply's field, as in `Cy Lee, no`, at
-what may be a household's `@` on a person's line, and at a comment on a household's line.
-
-Unclear indentation or any other mistake in the list is reported with its line number, and stops the
-run with exit code 1. A wrong argument or an unreadable file exits with 2, and output that can't be
-written with 3. Warnings, such as for a name that's listed twice, go to standard error.
+The exit code is 1 for a mistake in the list, 2 for a wrong argument or a file that can't be read,
+and 3 if the output can't be written.
 
 ## Limits
 - Only the words that FORMAT.md lists, such as `?`, `TBC` and `Guest 2`, make a plus-one unnamed.
@@ -102,10 +113,11 @@ written with 3. Warnings, such as for a name that's listed twice, go to standard
   warning. One that gets the warning is still a person. Under a household's yes, both get a meal.
 
 ## What's proved
-These hold for every file, all the way from reading it to printing the report (the envelopes and
-totals) or the sheet. They go by what's written, as FORMAT.md reads it: a `no` among a note's other
-words isn't a reply, and a wrapped address is a guest. They rely on the first three jobs under
-"What's only tested".
+`stet prove` shows that the statements below hold for every possible list, all the way from reading
+it to printing the report (the envelopes and totals) or the caterer's sheet. They go by what's
+written, as FORMAT.md reads it: a `no` among a note's other words isn't a reply, and a wrapped
+address is a guest. A field is one of the parts of a line that `|` separates. The proofs rely on the
+first three jobs under "What's only tested".
 
 **Reading the list**
 - A list is accepted exactly when it follows FORMAT.md's rules for lines, indentation, comments,
@@ -171,19 +183,32 @@ words isn't a reply, and a wrapped address is a guest. They rely on the first th
 - No list makes it crash, unless it runs out of memory.
 
 ## What's only tested
-The proofs take the first three as given, so a slip there wouldn't fail a proof.
+`stet test --scripts` checks these jobs on examples. The proofs take the first three as given, so a
+slip there wouldn't fail a proof.
 
-- How a field's text is cleaned up: evening out its spaces, ignoring case, punctuation and
-  invisible characters, and deciding whether it's blank, has a letter or begins with a number. Those
-  are `tidy`, `key`, `wording`, `is_blank`, `has_letter` and `begins_with_number` in
-  src/spelling.stet.
-- Turning the table's rows into lined-up text, which a library does.
-- Reading the arguments, and opening the file that they name.
-- The wording of messages, including which comment they name, that they reach standard error, and
-  the line number in the message for any mistake other than unclear indentation.
-- Warnings, including those for a name that doesn't begin with a letter, and for a household's first
-  field that only looks like a reply.
+- src/spelling.stet cleans up a field's text. It evens out spaces, ignores case, punctuation and
+  invisible characters, and decides whether a field is blank, has a letter or begins with a number.
+- A library turns the table's rows into lined-up text.
+- The command reads its arguments, and opens the file that they name.
+- Messages have the right words, name the right comment and reach standard error. Their line numbers
+  are only tested too, except for unclear indentation.
+- Each warning is given on the right lines, and in the right order.
 
 The tests also compare the whole report and the sheet with a plain model on generated lists, and run
 the built program on 100,000 households, 100,000 dishes and a household of 100,000. No rule
 relies on a check at run time.
+
+## Finding your way in the code
+The code is in src/, and a list goes through it in this order:
+
+1. lines.stet splits the file into lines, and indentation.stet checks how they're indented.
+2. entries.stet reads each line's fields, helped by spelling.stet, placeholders.stet and signs.stet.
+3. households.stet puts people in their households, and household_replies.stet passes replies down.
+4. roll.stet decides who's counted and who's awaited. No other running code does.
+5. menu.stet checks those people's meals, and meals.stet adds up the ones that are counted.
+6. report.stet, envelopes.stet and sheet.stet lay out what main.stet prints. The messages are in
+   mistakes.stet and warnings.stet.
+
+A `spec fn` states one of FORMAT.md's rules for the proofs, and never runs. It repeats what the code
+does on purpose, as the model in model.tests does, so that one slip can't change both.
+commenting_out.stet and late_replies.stet hold nothing but proofs.
