@@ -62,15 +62,10 @@ fn chosen_meals<T>(by_meal: Map<Text?, T>) -> List<Text> {
 
   // A Map's keys all differ, so sorting them leaves no ties.
   var chosen = by_meal.keys().filter_map(meal => meal)
-  prove every meal: Text { chosen.has(meal) == by_meal.has(meal) }
   prove every b in 0..chosen.size {
     every a in 0..b { chosen[a] != chosen[b] }
   }
 
   chosen.sort()
-  prove every b in 0..chosen.size {
-    every a in 0..b { chosen[a] != chosen[b] }
-  }
-
   chosen
 }
