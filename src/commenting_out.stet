@@ -3,7 +3,7 @@
 part of households
 
 // Whether `edited` is `original` with any of its lines turned into comments.
-spec fn is_commented_out(edited: [Str], original: [Str]) -> Bool {
+pub spec fn is_commented_out(edited: [Str], original: [Str]) -> Bool {
   edited.size == original.size and every at, line in edited {
     line == original[at]
       or (lines.is_comment(line)
@@ -12,7 +12,7 @@ spec fn is_commented_out(edited: [Str], original: [Str]) -> Bool {
 }
 
 // The number of the line that a person belongs to: a guest's household, or a plus-one's guest.
-spec fn owner(kind: Kind, above: [Str]) -> Int? {
+pub spec fn owner(kind: Kind, above: [Str]) -> Int? {
   last = above.last() else return none
   if kind == :guest and lines.kind_of(last) == :household { return above.size }
   if kind == :plus_one and lines.kind_of(last) == :guest { return above.size }
@@ -33,7 +33,7 @@ pub proof fn commenting_out_moves_nobody(edited: Str, original: Str) {
 }
 
 // As far down as line `count`, anyone whom no comment cuts off has the owner that they had.
-proof fn keeps_owners(edited: [Str], original: [Str], count: Int) {
+pub proof fn keeps_owners(edited: [Str], original: [Str], count: Int) {
   require is_commented_out(edited, original), 0 <= count <= edited.size
   decreases count
   claim every at in 0..=count {
